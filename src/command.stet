@@ -1,6 +1,6 @@
 // Turns a typed line into a command.
 
-pub type Command = cards | quit
+pub type Command = cards | menu | quit
 
 // A line that can't be carried out. `reason` is shown to whoever typed it.
 pub data Refusal { reason: Text }
@@ -11,6 +11,7 @@ pub fn parse(line: Str) -> Command? {
   match lowered.words().list() {
     [] => none
     ["cards"] => :cards
+    ["menu"] => :menu
     ["quit"] => :quit
     else => fail Refusal { reason: "That isn't a command." }
   }

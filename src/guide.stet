@@ -1,5 +1,7 @@
 // The pages that are the same for everyone.
+import ./chain { Chain }
 import ./enzyme { Enzyme }
+import ./menu { Sandwich }
 
 pub const welcome: Str = "LUNCH GOES DOWN\nType `cards` to see the enzymes.\n"
 
@@ -17,3 +19,20 @@ pub fn card_text(card: Enzyme) -> Text {
 pub fn cards() -> Text {
   Enzyme.all.map(card => "  {card.name.pad_end(10)} {card_text(card)}\n").join("")
 }
+
+// One row of a sandwich. Players name a chain by its number, which starts at 1.
+pub fn chain_row(index: Size, chain: Chain) -> Text {
+  "  {index + 1} {chain.name.pad_end(8)} {chain.drawing()}\n"
+}
+
+pub fn sandwiches() -> Text {
+  var page = "From the easiest to the hardest:\n"
+  for sandwich in Sandwich.all {
+    page.add("{sandwich.name}\n")
+    for index, chain in sandwich.chains() { page.add(chain_row(index, chain)) }
+  }
+
+  page
+}
+
+expect sandwiches().contains("cheese\n  1 bread    S=S-S=S-S=S\n  2 cheese   P:P+P:P*P:P\n")

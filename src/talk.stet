@@ -30,6 +30,7 @@ pub fn handle_connection(edit connection: listener.Connection) {
 
     match typed else continue {
       :cards => send(edit connection, guide.cards())
+      :menu => send(edit connection, guide.sandwiches())
       :quit => return send(edit connection, "Goodbye.\n")
     }
   }
