@@ -98,16 +98,19 @@ pub fn Chain.cut(edit self, card: Enzyme, conditions: Conditions) -> Obstacle? {
   none
 }
 
+pub spec fn is_free(links: [Link?], letter: Int) -> Bool {
+  (links.get(letter - 1) else none) is none and (links.get(letter) else none) is none
+}
+
 pub fn Chain.absorb_free_letters(edit self) {
   claim @links == old @links and @food == old @food
   claim every at, place in old @places {
-    is_free = (at == 0 or @links[at - 1] is none) and (at == @links.size or @links[at] is none)
-    @places[at] == if place == :inside and is_free { :absorbed } else { place }
+    @places[at] == if place == :inside and is_free(@links, at) { :absorbed } else { place }
   }
 
   @places = List.filled_by(@places.size, at => {
-    is_free = not is_joined(@links, at - 1) and not is_joined(@links, at)
-    if @places[at] is :inside and is_free { Place.absorbed } else { @places[at] }
+    is_alone = not is_joined(@links, at - 1) and not is_joined(@links, at)
+    if @places[at] is :inside and is_alone { Place.absorbed } else { @places[at] }
   })
 }
 

@@ -1,0 +1,139 @@
+fn Game.drawings(self) -> List<Text> { @chains.map(chain => chain.drawing()) }
+
+// Takes the steps of a plan such as "amylase 1, acid 3, pass".
+fn Game.follow(edit self, plan: Str) {
+  for step in plan.split(',') {
+    match step.words().list() {
+      ["pass"] => @pass()
+      ["bile"] => @prepare(:bile)
+      [word, digits] => {
+        number = digits.to_int() else panic("not a number")
+        match word {
+          "acid" => @prepare(:acid(number))
+          "base" => @prepare(:base(number))
+          else => _ = @play(Enzyme.from_name(word) else panic("not a card"), number - 1)
+        }
+      }
+      else => panic("not a step")
+    }
+  }
+}
+
+test "an organ prepares the next one's conditions, which then carry on down" {
+  var game = Game.new(5, :cheese)
+  game.follow("acid 3, acid 2")
+  expect game.conditions == Conditions { ph: 7 }
+  game.follow("pass, base 3, bile")
+  expect game.conditions == Conditions { ph: 2 }
+  game.follow("pass, pass")
+  expect game.conditions == Conditions { ph: 5, has_bile: true }
+}
+
+test "a card that can't work is still spent" {
+  var game = Game.new(3, :cheese)
+  game.pass()
+  expect game.play(:pepsin, 1) == :wrong_acidity
+  expect game.station().cards == [:pepsin] and game.station().moves == 4
+}
+
+test "illegal moves are refused" {
+  var game = Game.new(3, :cheese)
+  expect game.play(:pepsin, 1) fails :card_not_held
+  expect game.play(:amylase, each(-1, 3)) fails :no_such_chain
+  expect game.prepare(:bile) fails :bile_in_stomach
+  expect game.prepare(:base(3)) fails :ph_off_the_scale
+  game.follow("acid 3, acid 3")
+  expect game.prepare(:acid(1)) fails :ph_off_the_scale
+  game.follow("base 1, base 1")
+  expect game.prepare(:base(1)) fails :out_of_moves
+  expect game.play(:amylase, 0) fails :out_of_moves
+  game.follow("pass, bile")
+  expect game.prepare(:bile) fails :bile_already_sent
+  game.pass()
+  expect game.prepare(:acid(1)) fails :no_next_organ
+}
+
+test "letters that are freed in the stomach wait for the intestine" {
+  var game = Game.new(4, :tuna)
+  game.follow("acid 3, acid 1, pass, pepsin 3, pass")
+  expect game.drawings()[2] == "P P:P*P:P P"
+  game.pass()
+  expect game.drawings()[2] == ". P:P*P:P ."
+  game.pass()
+  expect (game.count(:inside), game.count(:absorbed), game.count(:passed_out)) == (0, 2, 21)
+}
+
+// The rounds for teams of three, four and five.
+fn winning_plans(sandwich: Sandwich) -> List<List<Str>> {
+  match sandwich {
+    :cheese => [
+      [
+        "amylase 1, acid 3, acid 1",
+        "pepsin 2, base 3, base 2, bile",
+        "maltase 1, trypsin 2, peptidase 2, lipase 3",
+      ],
+      [
+        "amylase 1, acid 3, acid 1",
+        "pepsin 2, base 3, base 2, bile",
+        "trypsin 2, lipase 3",
+        "maltase 1, peptidase 2",
+      ],
+      [
+        "amylase 1, acid 3, acid 1",
+        "pepsin 2, base 3, base 2, bile",
+        "trypsin 2, lipase 3",
+        "maltase 1",
+        "peptidase 2",
+      ],
+    ]
+    :tuna => [
+      [
+        "amylase 1, amylase 2, acid 3, acid 1",
+        "pepsin 3, base 3, base 2, bile",
+        "maltase 1, maltase 2, trypsin 3, trypsin 4, peptidase 3, peptidase 4, lipase 5",
+      ],
+      [
+        "amylase 1, acid 3, acid 1",
+        "pepsin 3, base 3, base 2, bile",
+        "trypsin 3, trypsin 4, lipase 5, acid 1",
+        "amylase 2, maltase 1, maltase 2, peptidase 3, peptidase 4",
+      ],
+      [
+        "amylase 1, acid 3, acid 1",
+        "pepsin 3, base 3, base 2, bile",
+        "trypsin 3, trypsin 4, lipase 5, acid 1",
+        "amylase 2, maltase 1, maltase 2",
+        "peptidase 3, peptidase 4",
+      ],
+    ]
+    :club => [
+      [
+        "amylase 1, amylase 2, acid 3, acid 1",
+        "pepsin 3, pepsin 4, base 3, base 2, bile",
+        "maltase 1, maltase 2, trypsin 3, trypsin 4, peptidase 3, peptidase 4, lipase 5, lipase 6",
+      ],
+      [
+        "amylase 1, acid 3, acid 1",
+        "pepsin 3, pepsin 4, base 3, base 2, bile",
+        "trypsin 3, trypsin 4, lipase 5, lipase 6, acid 1",
+        "amylase 2, maltase 1, maltase 2, peptidase 3, peptidase 4",
+      ],
+      [
+        "amylase 1, acid 3, acid 1",
+        "pepsin 3, pepsin 4, base 3, base 2",
+        "trypsin 3, trypsin 4, acid 1, bile",
+        "amylase 2, maltase 1, lipase 5, lipase 6",
+        "maltase 2, peptidase 3, peptidase 4",
+      ],
+    ]
+  }
+}
+
+test "a team of any size can absorb all of any sandwich" {
+  team_size = each(3, 4, 5)
+  sandwich = each(Sandwich.all)
+  var game = Game.new(team_size, sandwich)
+  for round in winning_plans(sandwich)[team_size - 3] { game.follow("{round}, pass") }
+  expect game.is_over()
+  expect game.count(:absorbed) == game.swallowed()
+}
