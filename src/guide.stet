@@ -3,7 +3,21 @@ import ./chain { Chain }
 import ./enzyme { Enzyme }
 import ./menu { Sandwich }
 
-pub const welcome: Str = "LUNCH GOES DOWN\nType `cards` to see the enzymes.\n"
+pub const welcome: Str = """
+  LUNCH GOES DOWN
+  Teachers type `open`. Students type `join CODE NAME`. For more, type `help`.
+
+  """
+
+pub const help: Str = """
+  Anyone:
+    cards, menu       Show the enzymes, or the sandwiches.
+    open              Open a table, and be its teacher.
+    join CODE NAME    Come to a table as a student.
+    who               Show who is at your table.
+    quit              Leave.
+
+  """
 
 // What a card does, as in "cuts ~ in fat at pH 7-9, with bile".
 pub fn card_text(card: Enzyme) -> Text {

@@ -1,6 +1,7 @@
 // These tests run the real main on a simulated network and clock, so a wait takes no time and a
 // race can be repeated.
-import server/scenarios { checkpoint, send_sigterm, write_bytes }
+import tasks
+import server/scenarios { checkpoint, close, send_sigterm, wait, write_bytes }
 
 fn with_server(scenario: fn()) {
   scenarios.run(main, settings: ["--listen", "127.0.0.1:8090"], scenario)
@@ -39,5 +40,77 @@ test "a shutdown doesn't wait for an idle client" with scenarios {
     expect since.exit_codes() == [0]
     elapsed_ms = checkpoint().at - since.at
     expect elapsed_ms < 1000
+  })
+}
+
+fn receive(connection: Str) -> Text {
+  write_bytes(connection, "", 1s).bytes().utf8_lossy().replace("\r\n", "\n")
+}
+
+// Opens a table, has each student join it on a connection of the same name, and returns its code.
+// Nothing is left unread.
+fn open_table(teacher: Str, students: [Str]) -> Text {
+  opened = send(teacher, "open").cut_text("Table ").1 else panic("no table was opened")
+  code: Text = opened.cut(' ').0
+  for name in students { _ = send(name, "join {code} {name}") }
+  for name in students { _ = receive(name) }
+  _ = receive(teacher)
+  code
+}
+
+test "a table sees its own people come and go, and nobody else's" with scenarios {
+  with_server(() => {
+    code = open_table("teacher", ["ann"])
+    _ = open_table("other teacher", ["zed"])
+    _ = send("ben", "join {code} Ben")
+    expect receive("ann") == "ben is here.\n"
+    close("ann")
+    expect receive("teacher") == "ben is here.\nann has left.\n"
+    expect send("teacher", "who") == "The teacher is here.\nWatching: ben\n"
+    expect receive("zed") == ""
+  })
+}
+
+test "a client is at one table at most" with scenarios {
+  with_server(() => {
+    code = open_table("teacher", ["ann"])
+    expect send("ann", each("open", "join {code} amy")) == "! You're already at a table.\n"
+    expect send("ben", "who").contains("! You aren't at a table.")
+  })
+}
+
+test "of students who ask for one name at once, just one gets it" with scenarios {
+  with_server(() => {
+    code = open_table("teacher", [])
+    replies = simulate(only: [], () => tasks.map_index(3, i => send("{i}", "join {code} ann")))
+    expect replies.count(reply => reply.contains("! Someone here has that name.")) == 2
+    expect receive("teacher") == "ann is here.\n"
+  })
+}
+
+test "a stranger gets five mistakes, and a student any number" with scenarios {
+  with_server(() => {
+    _ = open_table("teacher", ["ann"])
+    for _ in 0..4 {
+      expect send("eve", "join aaaaa eve").ends_with("! No table has that code.\n")
+    }
+
+    expect write_bytes("eve", "join aaaaa eve\n", 1s).is_closed()
+
+    for _ in 0..6 {
+      expect send("ann", "a".repeat(1000)) == "! That line is too long.\n"
+    }
+
+    expect send("ann", "who").contains("ann")
+  })
+}
+
+test "a quiet student stays, and a quiet stranger doesn't" with scenarios {
+  with_server(() => {
+    _ = open_table("teacher", ["ann"])
+    _ = receive("eve")
+    wait(1h, jumps: 10)
+    expect receive("eve") == "! You were quiet for too long. Goodbye.\n"
+    expect send("ann", "who").contains("ann")
   })
 }

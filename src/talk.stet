@@ -1,14 +1,22 @@
-// Handles one connection: it reads each line, parses it, and sends the reply.
+// Handles one connection: it carries out each line, and sends what's in the client's outbox.
 import net
+import shared_state
 import tasks
 import server/listener
-import ./command
+import ./command { Refusal }
 import ./guide
+import ./room { ClientId }
+import ./school { Shared }
 
 const max_line_size = 256
 
+// People make typos, but a stranger who keeps getting it wrong is guessing at codes, or speaking
+// some other protocol.
+const max_mistakes = 5
+
 pub const options: listener.Options = listener.Options {
   shutdown_timeout: 4s,
+  idle_timeout: 15m,
   files_per_connection: 0,
   limits: tasks.Limits { cpu: :per_slice(10s), memory: 1 << 20 },
 }
@@ -18,22 +26,48 @@ fn send(edit connection: listener.Connection, text: Str) {
   connection.send(text.replace("\n", "\r\n"))
 }
 
-pub fn handle_connection(edit connection: listener.Connection) {
-  send(edit connection, guide.welcome)
-  loop {
-    connection.mark_idle()  // A shutdown doesn't wait for a connection that is between requests.
-    line = connection.read_line(max_line_size).utf8_lossy()
-    typed = command.parse(line) catch refusal {
-      send(edit connection, "! {refusal.reason}\n")
-      continue
-    }
+// However the connection ends, even in a panic, its Visit is dropped, and that runs the cleanup.
+unique type Visit { id: ClientId } cleanup depart(id)
 
-    match typed else continue {
-      :cards => send(edit connection, guide.cards())
-      :menu => send(edit connection, guide.sandwiches())
-      :quit => return send(edit connection, "Goodbye.\n")
+fn depart(id: ClientId) {
+  shared_state.change(Shared, (state, tx) => state.depart(edit tx, id))
+}
+
+pub fn handle_connection(edit connection: listener.Connection) {
+  visit = Visit { id: shared_state.change(Shared, (state, _) => state.arrive()) }
+  send(edit connection, guide.welcome)
+  var mistakes = 0
+  loop {
+    outbox = shared_state.change(Shared, (state, _) => state.take_outbox(visit.id))
+    send(edit connection, outbox.text)
+    if outbox.is_last { return }
+
+    // Someone at a table may only be watching. TCP keepalive drops a dead connection.
+    is_at_table = shared_state.read(Shared, state => state.is_at_table(visit.id))
+    if is_at_table { connection.idle_timeout = forever }
+
+    serve_line(edit connection, visit.id) catch Refusal(refusal) {
+      send(edit connection, "! {refusal.reason}\n")
+      if not is_at_table { mistakes += 1 }
+      if mistakes == max_mistakes { return send(edit connection, "! Too many tries. Goodbye.\n") }
     }
   }
+}
+
+// Carries out the next line, or returns early if there's something to send first.
+fn serve_line(edit connection: listener.Connection, id: ClientId) {
+  connection.mark_idle()  // A shutdown doesn't wait for a connection that is between requests.
+  line = connection.read_line_or(
+    max_line_size,
+    school.output_added(id),
+    () => shared_state.read(Shared, state => state.has_output(id)),
+  ) catch :too_long {
+    connection.skip_line()
+    fail command.refusal("That line is too long.")
+  }
+
+  typed = command.parse((line else return).utf8_lossy()) else return
+  shared_state.change(Shared, (state, tx) => state.run(edit tx, id, typed))
 }
 
 // The listener calls this whenever a connection ends, unless handle_connection returned normally.
@@ -42,8 +76,7 @@ pub fn send_goodbye(socket: net.Conn, reason: listener.EndReason) {
     :full => "The server is full. Try again later."
     :draining => "The server is shutting down."
     :idle => "You were quiet for too long. Goodbye."
-    :too_long => "That line was too long. Goodbye."
-    :stopped(_) | :closed | :aborted => return
+    :too_long | :stopped(_) | :closed | :aborted => return
   }
 
   _ = Net.write(socket, "! {goodbye}\r\n")

@@ -1,0 +1,123 @@
+// The state that all connections share: the tables, and an outbox for each client. A change runs on
+// a draft, so a command that's refused or panics leaves everything as it was.
+import shared_state { SharedState, Table, Tx, Visitor }
+import tasks
+import ./command { Command, refusal }
+import ./guide
+import ./room { ClientId, Person, Room }
+
+// Without vowels, a code can't spell a word. Without l, it can't be misread as a 1.
+const code_letters: Str = "bcdfghjkmnpqrstvwxz"
+const code_size = 5
+
+const max_outbox_size = 64 << 10  // A client that falls further behind than this is disconnected.
+const any_output_added = tasks.Notify.new()
+
+pub fn output_added(id: ClientId) -> tasks.Notify { any_output_added.derive(Int(id)) }
+
+// What a client has yet to be sent. If `is_last` is set, its connection ends after that.
+pub data Outbox { text: Text = "", is_last: Bool = false }
+
+data Membership { code: Text, person: Person }
+data Client { outbox: Outbox = Outbox {}, membership: Membership? = none }
+
+pub shared port Shared = SharedState<School>
+
+pub type School {
+  clients: Table<ClientId, Client> = Table(),
+  rooms: Table<Text, Room> = Table(),
+  arrivals: Int = 0,
+}
+
+fn School.visit_tables(edit self, edit visitor: Visitor) {
+  @clients.visit(edit visitor)
+  @rooms.visit(edit visitor)
+}
+
+pub fn new() -> SharedState<School> { shared_state.new(School {}, School.visit_tables) }
+
+pub fn School.arrive(edit self) -> ClientId {
+  @arrivals += 1
+  @clients.put(ClientId(@arrivals), Client {})
+  ClientId(@arrivals)
+}
+
+pub fn School.depart(edit self, edit tx: Tx, id: ClientId) {
+  @leave_table(edit tx, id)
+  @clients.remove(id)
+}
+
+pub fn School.is_at_table(self, id: ClientId) -> Bool { @clients.at(id).membership is not none }
+
+pub fn School.has_output(self, id: ClientId) -> Bool { @clients.at(id).outbox.text != "" }
+
+pub fn School.take_outbox(edit self, id: ClientId) -> Outbox {
+  replace(edit @clients.at_to_edit(id).outbox, Outbox {})
+}
+
+pub fn School.run(edit self, edit tx: Tx, id: ClientId, command: Command) {
+  match command {
+    :help => @tell(edit tx, id, guide.help)
+    :cards => @tell(edit tx, id, guide.cards())
+    :menu => @tell(edit tx, id, guide.sandwiches())
+    :open => @open(edit tx, id)
+    :join(code, name) => @enter(edit tx, id, code, :student(name))
+    :at_table(table_command) => {
+      Membership { code, person } = @clients.at(id).membership
+        else fail refusal("You aren't at a table. Type `join CODE NAME`, or `open` to teach.")
+      match @rooms.at_to_edit(code).run(person, table_command) {
+        :to_sender(text) => @tell(edit tx, id, text)
+        :to_everyone(text) => @tell_table(edit tx, code, text)
+      }
+    }
+    :quit => @dismiss(edit tx, id, "Goodbye.\n")
+  }
+}
+
+fn random_code() -> Text {
+  var code = ""
+  for _ in 0..code_size { code.push(code_letters[Random.below(code_letters.size)]) }
+  code
+}
+
+fn School.open(edit self, edit tx: Tx, id: ClientId) {
+  var code = random_code()
+  while @rooms.has(code) { code = random_code() }
+  @rooms.put(code, Room.new())
+  @tell(edit tx, id, "Table {code} is open. Students type: join {code} NAME\n")
+  @enter(edit tx, id, code, :teacher)
+}
+
+fn School.enter(edit self, edit tx: Tx, id: ClientId, code: Str, person: Person) {
+  if @is_at_table(id) { fail refusal("You're already at a table.") }
+  edit room = @rooms.get_to_edit(code) else fail refusal("No table has that code.")
+  room.enter(person, id)
+  @clients.at_to_edit(id).membership = Membership { code, person }
+  @tell_table(edit tx, code, "{person.title()} is here.\n")
+}
+
+fn School.leave_table(edit self, edit tx: Tx, id: ClientId) {
+  Membership { code, person } = @clients.at_to_edit(id).membership.take() else return
+  @rooms.at_to_edit(code).leave(person)
+  @tell_table(edit tx, code, "{person.title()} has left.\n")
+  if @rooms.at(code).present.is_empty() { @rooms.remove(code) }
+}
+
+fn School.tell(edit self, edit tx: Tx, id: ClientId, text: Str) {
+  edit outbox = @clients.at_to_edit(id).outbox
+  if outbox.is_last { return }
+  outbox.is_last = outbox.text.size + text.size > max_outbox_size
+  outbox.text.add(if outbox.is_last { "! You fell too far behind. Goodbye.\n" } else { text })
+  tx.wake_all(output_added(id))
+}
+
+fn School.tell_table(edit self, edit tx: Tx, code: Str, text: Str) {
+  for id in @rooms.at(code).present.values() { @tell(edit tx, id, text) }
+}
+
+// Ends a client's connection, and frees its name at once.
+fn School.dismiss(edit self, edit tx: Tx, id: ClientId, goodbye: Str) {
+  @leave_table(edit tx, id)
+  @tell(edit tx, id, goodbye)
+  @clients.at_to_edit(id).outbox.is_last = true
+}
