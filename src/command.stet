@@ -1,4 +1,5 @@
 // Turns a typed line into a command.
+import ./menu { Sandwich }
 
 const max_name_size = 16
 
@@ -15,7 +16,7 @@ pub type Command =
   | at_table(TableCommand)
   | quit
 
-pub type TableCommand = who
+pub type TableCommand = who | team | look | seat(List<Name>) | start(Sandwich)
 
 // A line that can't be carried out. `reason` is shown to whoever typed it.
 pub data Refusal { reason: Text }
@@ -26,10 +27,15 @@ fn parse_name(word: Str) -> Name {
   Name.of(word) else fail refusal("A name is 1 to {max_name_size} letters (a-z) or digits.")
 }
 
+fn parse_sandwich(word: Str) -> Sandwich {
+  Sandwich.from_name(word) else fail refusal("There's no such sandwich. Type `menu`.")
+}
+
 // Returns none for a blank line.
 pub fn parse(line: Str) -> Command? {
   lowered = line.lower_ascii()
-  match lowered.words().list() {
+  words = lowered.words().list()
+  match words {
     [] => none
     ["help"] => :help
     ["cards"] => :cards
@@ -38,6 +44,11 @@ pub fn parse(line: Str) -> Command? {
     ["join", code, name] => :join(code, parse_name(name))
     ["join", ..] => fail refusal("Type `join CODE NAME`, with a one-word name.")
     ["who"] => :at_table(:who)
+    ["team"] => :at_table(:team)
+    ["look"] => :at_table(:look)
+    ["seat", ..] => :at_table(:seat(words[1..].map(parse_name)))
+    ["start"] => :at_table(:start(:cheese))
+    ["start", sandwich] => :at_table(:start(parse_sandwich(sandwich)))
     ["quit"] => :quit
     else => fail refusal("That isn't a command. Type `help`.")
   }

@@ -9,13 +9,24 @@ pub const welcome: Str = """
 
   """
 
+pub const goal: Str = """
+  S is starch, P is protein and F is fat. The signs between them are links.
+  Cut every link: the intestine only absorbs single letters (shown as dots).
+  You can't change your own organ's pH, so spend moves on the next one's.
+
+  """
+
 pub const help: Str = """
   Anyone:
     cards, menu       Show the enzymes, or the sandwiches.
     open              Open a table, and be its teacher.
     join CODE NAME    Come to a table as a student.
     who               Show who is at your table.
+    team, look        Show what each organ is dealt, or where the food is.
     quit              Leave.
+  The teacher:
+    seat NAME...      Seat three to five students, from the mouth down.
+    start [SANDWICH]  Serve lunch.
 
   """
 

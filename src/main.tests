@@ -114,3 +114,27 @@ test "a quiet student stays, and a quiet stranger doesn't" with scenarios {
     expect send("ann", "who").contains("ann")
   })
 }
+
+test "the teacher seats a team and serves lunch, and everyone sees the first round" with scenarios {
+  with_server(() => {
+    _ = open_table("teacher", ["ann", "ben", "cat", "dan"])
+    expect send("teacher", "seat ann ben cat").contains("The stomach is ben, with 5 moves.\n")
+    _ = send("teacher", "start")
+    first_round = """
+      === Round 1: [MOUTH] > stomach > intestine ===
+        1 bread    S=S-S=S-S=S
+        2 cheese   P:P+P:P*P:P
+        3 butter   F~F~F
+      15 letters swallowed: 15 inside, 0 absorbed, 0 passed out.
+
+      Now: the mouth (ann), at pH 7, no bile, has 4 moves.
+        2 amylase    cuts - in starch at pH 6-7
+      Next: the stomach (ben), set for pH 7, no bile, has 5 moves.
+        2 pepsin     cuts + in protein at pH 1-3
+      ann, your turn: play CARD CHAIN, acid N, base N or pass
+
+      """
+    for name in ["ann", "ben", "cat", "dan"] { expect receive(name).ends_with(first_round) }
+    expect send("dan", "look") == "\n{first_round}"
+  })
+}

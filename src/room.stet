@@ -1,5 +1,10 @@
 // One table in the classroom: who is at it, and what each of them may do.
+import ./board
+import ./body { max_team_size, min_team_size }
 import ./command { Name, TableCommand, refusal }
+import ./game { Game }
+import ./guide
+import ./menu { Sandwich }
 
 // Five play, and the rest of a class can watch.
 pub const max_students = 60
@@ -17,7 +22,14 @@ pub fn Person.title(self) -> Text {
 
 pub type Reply = to_sender(Text) | to_everyone(Text)
 
-pub type Room { pub readonly present: Map<Person, ClientId> = Map() }
+pub type Room {
+  pub readonly present: Map<Person, ClientId> = Map(),
+  seats: List<Name> = [],  // From the mouth down. A student who drops out keeps their seat.
+  game: Game? = none,      // The one in play, or else the last.
+}
+  claim @seats.is_empty() or 3 <= @seats.size <= 5
+  claim every name in @seats { @seats.count(each => each == name) == 1 }
+  claim if @game is some(game) and not game.is_over() { game.route.size == @seats.size }
 
 pub fn Room.new() -> Room { Room {} }
 
@@ -36,10 +48,66 @@ pub fn Room.enter(edit self, person: Person, id: ClientId) {
 
 pub fn Room.leave(edit self, person: Person) { @present.retain((each, _) => each != person) }
 
-pub fn Room.run(edit self, _person: Person, command: TableCommand) -> Reply {
+pub fn Room.run(edit self, person: Person, command: TableCommand) -> Reply {
   match command {
     :who => :to_sender(@roll_call())
+    :team => :to_sender(board.team(@team()))
+    :look => :to_sender(@view())
+    :seat(names) => {
+      require_teacher(person)
+      @seat(names)
+      :to_everyone(if @is_playing() { @roll_call() + @view() } else { board.team(@seats) })
+    }
+    :start(sandwich) => {
+      require_teacher(person)
+      @start(sandwich)
+      :to_everyone("Lunch is a {sandwich.name} sandwich.\n{guide.goal}{@view()}")
+    }
   }
+}
+
+fn require_teacher(person: Person) {
+  if person is not :teacher { fail refusal("Only the teacher can do that.") }
+}
+
+fn Room.is_playing(self) -> Bool { @game is some(game) and not game.is_over() }
+
+fn Room.team(self) -> [Name] {
+  if @seats.is_empty() {
+    fail refusal("Nobody is seated yet. The teacher types `seat NAME...`.")
+  }
+
+  @seats
+}
+
+// During a game this hands organs to other students, with whatever cards and moves they have left.
+fn Room.seat(edit self, names: [Name]) {
+  if not min_team_size <= names.size <= max_team_size {
+    fail refusal("Seat {min_team_size} to {max_team_size} students, as in `seat ann ben cat`.")
+  }
+
+  if @is_playing() and names.size != @seats.size {
+    fail refusal("The game in play has {@seats.size} organs.")
+  }
+
+  for name in names {
+    if names.count(each => each == name) > 1 { fail refusal("{name} can only have one seat.") }
+    if not @present.has(:student(name)) and not @seats.has(name) {
+      fail refusal("{name} isn't at this table.")
+    }
+  }
+
+  @seats = copy names
+}
+
+fn Room.start(edit self, sandwich: Sandwich) {
+  if @is_playing() { fail refusal("The last sandwich is still inside.") }
+  @game = Game.new(@team().size, sandwich)
+}
+
+fn Room.view(self) -> Text {
+  game = @game else fail refusal("Lunch hasn't been served. The teacher types `start`.")
+  board.round(game, @seats)
 }
 
 fn Room.roll_call(self) -> Text {
@@ -49,7 +117,13 @@ fn Room.roll_call(self) -> Text {
     "The teacher is away.\n"
   }
 
-  students = @students()
-  if not students.is_empty() { page.add("Watching: {students.join(", ")}\n") }
+  for index, name in @seats {
+    organ = body.route(@seats.size)[index].organ
+    away = if @present.has(:student(name)) { "" } else { ", who is away" }
+    page.add("The {organ.name} is {name}{away}.\n")
+  }
+
+  watchers = @students().filter(name => not @seats.has(name))
+  if not watchers.is_empty() { page.add("Watching: {watchers.join(", ")}\n") }
   page
 }

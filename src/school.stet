@@ -85,6 +85,7 @@ fn School.open(edit self, edit tx: Tx, id: ClientId) {
   while @rooms.has(code) { code = random_code() }
   @rooms.put(code, Room.new())
   @tell(edit tx, id, "Table {code} is open. Students type: join {code} NAME\n")
+  @tell(edit tx, id, "When they're here, type `seat NAME NAME NAME`, and then `start`.\n")
   @enter(edit tx, id, code, :teacher)
 }
 
