@@ -1,4 +1,7 @@
 // Turns a typed line into a command.
+import ./body { Organ }
+import ./enzyme { Enzyme }
+import ./game { Dose, Preparation, max_dose }
 import ./menu { Sandwich }
 
 const max_name_size = 16
@@ -16,7 +19,17 @@ pub type Command =
   | at_table(TableCommand)
   | quit
 
-pub type TableCommand = who | team | look | seat(List<Name>) | start(Sandwich)
+pub type TableCommand =
+  | who
+  | team
+  | look
+  | seat(List<Name>)
+  | start(Sandwich)
+  | hurry(Organ)  // It names the organ, so that it can't cross with a `pass` and end two rounds.
+  | move(Move)
+  | pass
+
+pub type Move = play(card: Enzyme, target: Text) | prepare(Preparation)
 
 // A line that can't be carried out. `reason` is shown to whoever typed it.
 pub data Refusal { reason: Text }
@@ -29,6 +42,22 @@ fn parse_name(word: Str) -> Name {
 
 fn parse_sandwich(word: Str) -> Sandwich {
   Sandwich.from_name(word) else fail refusal("There's no such sandwich. Type `menu`.")
+}
+
+fn parse_organ(word: Str) -> Organ {
+  Organ.from_name(word) else fail refusal("There's no such organ. Type `who`.")
+}
+
+fn parse_card(word: Str) -> Enzyme {
+  Enzyme.from_name(word) else fail refusal("There's no such card. Type `cards`.")
+}
+
+fn parse_dose(words: [Str]) -> Dose {
+  if words is [word] and word.parse_digits(10) is some(number) and Dose.of(number) is some(dose) {
+    return dose
+  }
+
+  fail refusal("Say how far to shift the pH, from 1 to {max_dose}, as in `acid 2` or `base 3`.")
 }
 
 // Returns none for a blank line.
@@ -49,6 +78,14 @@ pub fn parse(line: Str) -> Command? {
     ["seat", ..] => :at_table(:seat(words[1..].map(parse_name)))
     ["start"] => :at_table(:start(:cheese))
     ["start", sandwich] => :at_table(:start(parse_sandwich(sandwich)))
+    ["hurry", organ] => :at_table(:hurry(parse_organ(organ)))
+    ["hurry", ..] => fail refusal("Name the organ, as in `hurry mouth`.")
+    ["play", card, target] => :at_table(:move(:play(parse_card(card), target)))
+    ["play", ..] => fail refusal("Name a card and a chain, as in `play amylase 1`.")
+    ["acid", ..] => :at_table(:move(:prepare(:acid(parse_dose(words[1..])))))
+    ["base", ..] => :at_table(:move(:prepare(:base(parse_dose(words[1..])))))
+    ["bile"] => :at_table(:move(:prepare(:bile)))
+    ["pass"] => :at_table(:pass)
     ["quit"] => :quit
     else => fail refusal("That isn't a command. Type `help`.")
   }
@@ -59,3 +96,5 @@ expect parse(" ") is none
 expect parse("cards please") fails Refusal { .. }
 expect parse("JOIN BCDFG Ann2") == :join("bcdfg", "ann2")
 expect parse("join bcdfg {each("a b", "a\u{1b}[2J", "abcdefghijklmnopq")}") fails Refusal { .. }
+expect parse("base 3") == :at_table(:move(:prepare(:base(3))))
+expect parse("acid {each("", "0", "4", "-1", "1 1", "99999999999999999999")}") fails Refusal { .. }

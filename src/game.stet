@@ -38,6 +38,10 @@ pub type Game {
   }
   claim every method { same_letters((old self).chains, @chains) }
   claim every method { @route.size == (old self).route.size }
+  // A round only spends the cards and moves of its own organ.
+  claim every method {
+    every at, station in @route { at == (old self).position or station == (old self).route[at] }
+  }
   // Food only moves by `pass`, which says how far.
   claim every method except [pass] { @position == (old self).position }
   // Links are only cut by `play`, which says which.
@@ -51,7 +55,7 @@ pub type Game {
   }
 
 // No letter has appeared, vanished or changed its food, and none has come back inside.
-spec fn same_letters(before: [Chain], after: [Chain]) -> Bool {
+pub spec fn same_letters(before: [Chain], after: [Chain]) -> Bool {
   before.size == after.size and every at, was in before {
     was.food == after[at].food
       and was.places.size == after[at].places.size

@@ -27,6 +27,12 @@ pub const help: Str = """
   The teacher:
     seat NAME...      Seat three to five students, from the mouth down.
     start [SANDWICH]  Serve lunch.
+    hurry ORGAN       End that organ's round for it.
+  The organ with the food (each is one move, except for pass):
+    play CARD CHAIN   Spend a card to cut all of its links in one chain.
+    acid N, base N    Lower or raise the next organ's pH by 1, 2 or 3.
+    bile              Send bile to the next organ.
+    pass              End your round. Its pH and bile carry on down.
 
   """
 

@@ -138,3 +138,35 @@ test "the teacher seats a team and serves lunch, and everyone sees the first rou
     expect send("dan", "look") == "\n{first_round}"
   })
 }
+
+// Seats ann, ben and cat at a cheese sandwich, and returns the table's code.
+fn serve_lunch() -> Text {
+  code = open_table("teacher", ["ann", "ben", "cat"])
+  _ = send("teacher", "seat ann ben cat\nstart")
+  for name in ["ann", "ben", "cat"] { _ = receive(name) }
+  code
+}
+
+test "a pass and the teacher's hurry at the same moment end just one round" with scenarios {
+  with_server(() => {
+    _ = serve_lunch()
+    _ = simulate(
+      only: [],
+      () => tasks.all(() => send("ann", "pass\npass"), () => send("teacher", "hurry mouth")),
+    )
+    seen = receive("cat")
+    expect seen.count("=== Round") == 1 and seen.contains("[STOMACH]")
+  })
+}
+
+test "a student who drops out comes back to the same seat, cards and moves" with scenarios {
+  with_server(() => {
+    code = serve_lunch()
+    _ = send("ann", "play amylase 1")
+    close("ann")
+    expect receive("ben").ends_with("ann has left.\n")
+    board = send("ann", "join {code} ann\nlook")
+    expect board.contains("(ann), at pH 7, no bile, has 3 moves.\n  1 amylase")
+    expect send("ann", "pass").contains("ben, your turn")
+  })
+}

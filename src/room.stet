@@ -1,10 +1,11 @@
 // One table in the classroom: who is at it, and what each of them may do.
 import ./board
 import ./body { max_team_size, min_team_size }
-import ./command { Name, TableCommand, refusal }
+import ./command { Name, Refusal, TableCommand, refusal }
 import ./game { Game }
 import ./guide
 import ./menu { Sandwich }
+import ./turn
 
 // Five play, and the rest of a class can watch.
 pub const max_students = 60
@@ -49,6 +50,22 @@ pub fn Room.enter(edit self, person: Person, id: ClientId) {
 pub fn Room.leave(edit self, person: Person) { @present.retain((each, _) => each != person) }
 
 pub fn Room.run(edit self, person: Person, command: TableCommand) -> Reply {
+  // No command moves a sandwich back, makes it skip an organ, or swaps it for another.
+  claim if (old self).game is some(was) and not was.is_over() {
+    @game is some(now)
+      and was.position <= now.position <= was.position + 1
+      and game.same_letters(was.chains, now.chains)
+  }
+
+  // Only the student whose turn it is can spend anything. The teacher can only move the food on.
+  claim if (old self).game is some(was)
+      and not was.is_over()
+      and person != :student((old self).seats[was.position]) {
+    @game is some(now) and now.route == was.route and (person == :teacher or now == was)
+  }
+
+  claim person == :teacher or @seats == (old self).seats
+
   match command {
     :who => :to_sender(@roll_call())
     :team => :to_sender(board.team(@team()))
@@ -63,11 +80,38 @@ pub fn Room.run(edit self, person: Person, command: TableCommand) -> Reply {
       @start(sandwich)
       :to_everyone("Lunch is a {sandwich.name} sandwich.\n{guide.goal}{@view()}")
     }
+    :hurry(organ) => {
+      require_teacher(person)
+      edit game = game_in_play(edit @game)
+      if game.station().organ != organ { fail refusal("The food isn't in the {organ.name}.") }
+      story = turn.pass(edit game)
+      :to_everyone("The teacher calls time. {story}{@view()}")
+    }
+    :move(move) => {
+      edit game = game_in_play(edit @game)
+      require_turn(person, @seats[game.position])
+      :to_everyone(turn.make_move(edit game, move))
+    }
+    :pass => {
+      edit game = game_in_play(edit @game)
+      require_turn(person, @seats[game.position])
+      story = turn.pass(edit game)
+      :to_everyone(story + @view())
+    }
   }
 }
 
 fn require_teacher(person: Person) {
   if person is not :teacher { fail refusal("Only the teacher can do that.") }
+}
+
+fn require_turn(person: Person, player: Name) {
+  if person != :student(player) { fail refusal("It's {player}'s turn.") }
+}
+
+fn game_in_play(edit latest: Game?) -> edit Game fails Refusal {
+  if edit latest is some(game) and not game.is_over() { return game }
+  fail refusal("There's no food inside. The teacher types `start`.")
 }
 
 fn Room.is_playing(self) -> Bool { @game is some(game) and not game.is_over() }
@@ -107,7 +151,7 @@ fn Room.start(edit self, sandwich: Sandwich) {
 
 fn Room.view(self) -> Text {
   game = @game else fail refusal("Lunch hasn't been served. The teacher types `start`.")
-  board.round(game, @seats)
+  if game.is_over() { board.tally(game) } else { board.round(game, @seats) }
 }
 
 fn Room.roll_call(self) -> Text {

@@ -1,5 +1,3 @@
-import ./command { Refusal }
-
 // A table with the teacher and six students, none of them seated.
 fn full_room() -> Room {
   var room = Room.new()
@@ -68,4 +66,42 @@ test "a table holds sixty students, and still has room for its teacher" {
   for n in 1..=60 { room.enter(:student("s{n}"), ClientId(n)) }
   expect room.enter(:student("late"), ClientId(61)) fails Refusal { reason: "That table is full." }
   room.enter(:teacher, ClientId(62))
+}
+
+fn room_at_lunch() -> Room {
+  var room = full_room()
+  _ = room.hear("teacher", "seat ann ben cat")
+  _ = room.hear("teacher", "start")
+  room
+}
+
+test "only the student with the food can move" {
+  var room = room_at_lunch()
+  line = each("play amylase 1", "acid 1", "pass")
+  expect room.hear(each("ben", "fay", "teacher"), line) == "! It's ann's turn."
+  expect room.hear("ben", "hurry mouth") == "! Only the teacher can do that."
+  expect room.hear("ann", line).starts_with("The mouth ")
+}
+
+test "the table is told what each move did" {
+  var room = room_at_lunch()
+  expect room.hear("ann", "play amylase {each("0", "4", "ham")}")
+    .starts_with("! There's no such chain.")
+  expect room.hear("ann", "play amylase {each("1", "bread")}")
+    == "The mouth plays amylase on the bread. Snip!\n  1 bread    S=S S=S S=S\n  3 moves left.\n"
+  expect room.hear("ann", "play amylase 3").contains("Wasted: it only cuts - links")
+  expect room.hear("ann", "play amylase 1").starts_with("! You don't hold that card.")
+  expect room.hear("ann", "acid 3")
+    == "The mouth calls for acid. The stomach is set for pH 4, no bile.\n  1 move left.\n"
+  expect room.hear("ann", "pass").contains("mouth > [STOMACH] > intestine")
+  expect room.hear("ben", "play pepsin 2").contains("Wasted: it needs pH 1-3, not 4.")
+}
+
+test "after a game the teacher can seat a new team and serve again" {
+  var room = room_at_lunch()
+  for organ in ["mouth", "stomach", "intestine"] { _ = room.hear("teacher", "hurry {organ}") }
+  expect room.hear("cat", "pass").starts_with("! There's no food inside.")
+  _ = room.hear("teacher", "seat fay eve dan cat")
+  expect room.hear("ann", "look").contains("0 inside, 0 absorbed, 15 passed out")
+  expect room.hear("teacher", "start tuna").contains("[MOUTH] > stomach > duodenum > jejunum")
 }
