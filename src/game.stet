@@ -22,14 +22,18 @@ pub type IllegalMove =
   | bile_in_stomach
   | bile_already_sent
 
+// How an organ left things, which is kept for the report.
+pub data Round { conditions: Conditions, chains: List<Chain> }
+
 pub type Game {
   pub readonly route: List<Station>,  // Spent cards and moves are taken out of their stations.
   pub readonly position: Size = 0,  // The station with the food, or `route.size` once it has left.
   pub readonly chains: List<Chain>,
   pub readonly conditions: Conditions = saliva,
   pub readonly prepared: Conditions = saliva,  // The next organ's conditions, so far.
+  pub readonly past: List<Round> = [],
 }
-  claim @position <= @route.size
+  claim @past.size == @position <= @route.size
   // Nothing passes out early, and nothing is left behind.
   claim every chain in @chains {
     every place in chain.places {
@@ -37,6 +41,7 @@ pub type Game {
     }
   }
   claim every method { same_letters((old self).chains, @chains) }
+  claim every method { @swallowed() == (old self).swallowed() }
   claim every method { @route.size == (old self).route.size }
   // A round only spends the cards and moves of its own organ.
   claim every method {
@@ -84,6 +89,34 @@ pub fn Game.next_station(self) -> read Station? { @route.get(@position + 1) }
 pub fn Game.swallowed(self) -> Int { @chains.sum(chain => chain.places.size) }
 
 pub fn Game.count(self, place: Place) -> Int { @chains.sum(chain => chain.count(place)) }
+
+// The tally that the table sees always adds up.
+pub proof fn tally_adds_up(game: Game) {
+  claim game.count(:inside) + game.count(:absorbed) + game.count(:passed_out) == game.swallowed()
+
+  chains_add_up(game.chains)
+}
+
+proof fn chains_add_up(chains: [Chain]) {
+  claim chains.sum(chain => chain.count(:inside))
+      + chains.sum(chain => chain.count(:absorbed))
+      + chains.sum(chain => chain.count(:passed_out))
+    == chains.sum(chain => chain.places.size)
+
+  if chains.last() is some(last) {
+    places_add_up(last.places)
+    chains_add_up(chains[..chains.size - 1])
+  }
+}
+
+proof fn places_add_up(places: [Place]) {
+  claim places.count(each => each == :inside)
+      + places.count(each => each == :absorbed)
+      + places.count(each => each == :passed_out)
+    == places.size
+
+  if not places.is_empty() { places_add_up(places[..places.size - 1]) }
+}
 
 // Spends a card on one chain. If it can't cut anything, it's still spent, and the result says why.
 pub fn Game.play(edit self, card: Enzyme, target: Int) -> Obstacle? fails IllegalMove {
@@ -156,6 +189,7 @@ pub fn Game.pass(edit self) {
     for edit chain in @chains { chain.absorb_free_letters() }
   }
 
+  @past.push(Round { conditions: @conditions, chains: @chains })
   @position += 1
   @conditions = @prepared
   if @position == @route.size {

@@ -1,31 +1,14 @@
-fn Game.drawings(self) -> List<Text> { @chains.map(chain => chain.drawing()) }
+import ./plans { follow }
 
-// Takes the steps of a plan such as "amylase 1, acid 3, pass".
-fn Game.follow(edit self, plan: Str) {
-  for step in plan.split(',') {
-    match step.words().list() {
-      ["pass"] => @pass()
-      ["bile"] => @prepare(:bile)
-      [word, digits] => {
-        number = digits.to_int() else panic("not a number")
-        match word {
-          "acid" => @prepare(:acid(number))
-          "base" => @prepare(:base(number))
-          else => _ = @play(Enzyme.from_name(word) else panic("not a card"), number - 1)
-        }
-      }
-      else => panic("not a step")
-    }
-  }
-}
+fn Game.drawings(self) -> List<Text> { @chains.map(chain => chain.drawing()) }
 
 test "an organ prepares the next one's conditions, which then carry on down" {
   var game = Game.new(5, :cheese)
-  game.follow("acid 3, acid 2")
+  follow(edit game, "acid 3, acid 2")
   expect game.conditions == Conditions { ph: 7 }
-  game.follow("pass, base 3, bile")
+  follow(edit game, "pass, base 3, bile")
   expect game.conditions == Conditions { ph: 2 }
-  game.follow("pass, pass")
+  follow(edit game, "pass, pass")
   expect game.conditions == Conditions { ph: 5, has_bile: true }
 }
 
@@ -42,12 +25,12 @@ test "illegal moves are refused" {
   expect game.play(:amylase, each(-1, 3)) fails :no_such_chain
   expect game.prepare(:bile) fails :bile_in_stomach
   expect game.prepare(:base(3)) fails :ph_off_the_scale
-  game.follow("acid 3, acid 3")
+  follow(edit game, "acid 3, acid 3")
   expect game.prepare(:acid(1)) fails :ph_off_the_scale
-  game.follow("base 1, base 1")
+  follow(edit game, "base 1, base 1")
   expect game.prepare(:base(1)) fails :out_of_moves
   expect game.play(:amylase, 0) fails :out_of_moves
-  game.follow("pass, bile")
+  follow(edit game, "pass, bile")
   expect game.prepare(:bile) fails :bile_already_sent
   game.pass()
   expect game.prepare(:acid(1)) fails :no_next_organ
@@ -55,7 +38,7 @@ test "illegal moves are refused" {
 
 test "letters that are freed in the stomach wait for the intestine" {
   var game = Game.new(4, :tuna)
-  game.follow("acid 3, acid 1, pass, pepsin 3, pass")
+  follow(edit game, "acid 3, acid 1, pass, pepsin 3, pass")
   expect game.drawings()[2] == "P P:P*P:P P"
   game.pass()
   expect game.drawings()[2] == ". P:P*P:P ."
@@ -133,7 +116,7 @@ test "a team of any size can absorb all of any sandwich" {
   team_size = each(3, 4, 5)
   sandwich = each(Sandwich.all)
   var game = Game.new(team_size, sandwich)
-  for round in winning_plans(sandwich)[team_size - 3] { game.follow("{round}, pass") }
+  for round in winning_plans(sandwich)[team_size - 3] { follow(edit game, "{round}, pass") }
   expect game.is_over()
   expect game.count(:absorbed) == game.swallowed()
 }

@@ -51,6 +51,9 @@ pub fn cards() -> Text {
   Enzyme.all.map(card => "  {card.name.pad_end(10)} {card_text(card)}\n").join("")
 }
 
+// The column at which `chain_row` starts its drawing.
+pub const chain_indent = 13
+
 // One row of a sandwich. Players name a chain by its number, which starts at 1.
 pub fn chain_row(index: Size, chain: Chain) -> Text {
   "  {index + 1} {chain.name.pad_end(8)} {chain.drawing()}\n"

@@ -5,6 +5,7 @@ import ./command { Name, Refusal, TableCommand, refusal }
 import ./game { Game }
 import ./guide
 import ./menu { Sandwich }
+import ./report
 import ./turn
 
 // Five play, and the rest of a class can watch.
@@ -151,7 +152,7 @@ fn Room.start(edit self, sandwich: Sandwich) {
 
 fn Room.view(self) -> Text {
   game = @game else fail refusal("Lunch hasn't been served. The teacher types `start`.")
-  if game.is_over() { board.tally(game) } else { board.round(game, @seats) }
+  if game.is_over() { report.page(game) } else { board.round(game, @seats) }
 }
 
 fn Room.roll_call(self) -> Text {

@@ -21,7 +21,7 @@ pub fn obstacle_text(obstacle: Obstacle, card: Enzyme, conditions: Conditions) -
     :no_such_link => "it only cuts {card.link.sign} links, and that chain has none"
     :wrong_acidity => "it needs pH {card.lowest_ph}-{card.highest_ph}, not {conditions.ph}"
     :no_bile => "it needs bile to break up the fat"
-    :no_pairs => "it only cuts pairs, and the pieces are still too long"
+    :no_pairs => "it only cuts pairs, and the pieces are too long"
   }
 }
 
