@@ -16,6 +16,7 @@ pub type Command =
   | menu
   | open
   | join(code: Text, name: Name)
+  | resume(code: Text, key: Text)
   | at_table(TableCommand)
   | quit
 
@@ -72,6 +73,8 @@ pub fn parse(line: Str) -> Command? {
     ["open"] => :open
     ["join", code, name] => :join(code, parse_name(name))
     ["join", ..] => fail refusal("Type `join CODE NAME`, with a one-word name.")
+    ["resume", code, key] => :resume(code, key)
+    ["resume", ..] => fail refusal("Type `resume CODE KEY`, as `open` showed it.")
     ["who"] => :at_table(:who)
     ["team"] => :at_table(:team)
     ["look"] => :at_table(:look)

@@ -25,6 +25,7 @@ pub const help: Str = """
     team, look        Show what each organ is dealt, or where the food is.
     quit              Leave.
   The teacher:
+    resume CODE KEY   Come back to your table from a new connection.
     seat NAME...      Seat three to five students, from the mouth down.
     start [SANDWICH]  Serve lunch.
     hurry ORGAN       End that organ's round for it.

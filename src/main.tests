@@ -165,8 +165,40 @@ test "a student who drops out comes back to the same seat, cards and moves" with
     _ = send("ann", "play amylase 1")
     close("ann")
     expect receive("ben").ends_with("ann has left.\n")
-    board = send("ann", "join {code} ann\nlook")
+    board = send("ann", "join {code} ann")
     expect board.contains("(ann), at pH 7, no bile, has 3 moves.\n  1 amylase")
     expect send("ann", "pass").contains("ben, your turn")
+  })
+}
+
+// Opens a table, and returns its code and the teacher's key.
+fn open_with_key(teacher: Str) -> (Text, Text) {
+  opened = send(teacher, "open")
+  [code, key, ..] = (opened.cut_text("resume ").1 else "").words().list() else panic("no key")
+  (code, key)
+}
+
+test "only a table's own key makes someone its teacher" with scenarios {
+  with_server(() => {
+    (code, key) = open_with_key("old laptop")
+    (_, other_key) = open_with_key("other teacher")
+    for wrong in [other_key[..], key[..31], "{key}0"] {
+      expect send("eve", "resume {code} {wrong}").ends_with("! That isn't the table's key.\n")
+    }
+
+    expect send("old laptop", "resume {code} {key}") == "! You're already at a table.\n"
+    expect send("new laptop", "resume {code} {key}").contains("The teacher is here.")
+    expect write_bytes("old laptop", "", 1s).is_closed()
+    expect send("new laptop", "who") == "The teacher is here.\n"
+  })
+}
+
+test "a game survives everyone being cut off" with scenarios {
+  with_server(() => {
+    code = serve_lunch()
+    _ = send("ann", "pass")
+    for name in ["teacher", "ann", "ben", "cat"] { close(name) }
+    wait(10m)
+    expect send("ben", "join {code} ben").contains("ben, your turn")
   })
 }

@@ -1,4 +1,5 @@
 // One table in the classroom: who is at it, and what each of them may do.
+import sha256
 import ./board
 import ./body { max_team_size, min_team_size }
 import ./command { Name, Refusal, TableCommand, refusal }
@@ -25,6 +26,7 @@ pub fn Person.title(self) -> Text {
 pub type Reply = to_sender(Text) | to_everyone(Text)
 
 pub type Room {
+  teacher_key: Text,
   pub readonly present: Map<Person, ClientId> = Map(),
   seats: List<Name> = [],  // From the mouth down. A student who drops out keeps their seat.
   game: Game? = none,      // The one in play, or else the last.
@@ -33,7 +35,9 @@ pub type Room {
   claim every name in @seats { @seats.count(each => each == name) == 1 }
   claim if @game is some(game) and not game.is_over() { game.route.size == @seats.size }
 
-pub fn Room.new() -> Room { Room {} }
+pub fn Room.new(teacher_key: Str) -> Room { Room { teacher_key } }
+
+pub fn Room.is_teacher_key(self, key: Str) -> Bool { sha256.constant_time_eq(key, @teacher_key) }
 
 fn Room.students(self) -> List<Name> {
   @present.filter_map((person, _) => if person is :student(name) { name } else { none })
@@ -148,6 +152,15 @@ fn Room.seat(edit self, names: [Name]) {
 fn Room.start(edit self, sandwich: Sandwich) {
   if @is_playing() { fail refusal("The last sandwich is still inside.") }
   @game = Game.new(@team().size, sandwich)
+}
+
+// What someone needs to know as they arrive.
+pub fn Room.greeting(self, person: Person) -> Text {
+  if @is_playing() { return @view() }
+  match person {
+    :teacher => "When your students are here, type `seat NAME NAME NAME`, and then `start`.\n"
+    :student(_) => "While you wait for lunch, type `cards` to meet the enzymes.\n"
+  }
 }
 
 fn Room.view(self) -> Text {

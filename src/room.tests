@@ -1,6 +1,6 @@
 // A table with the teacher and six students, none of them seated.
 fn full_room() -> Room {
-  var room = Room.new()
+  var room = Room.new("key")
   room.enter(:teacher, ClientId(0))
   for index, name in "ann ben cat dan eve fay".words().list() {
     room.enter(:student(name), ClientId(index + 1))
@@ -62,7 +62,7 @@ test "during a game the teacher can change the players, but not the organs or th
 }
 
 test "a table holds sixty students, and still has room for its teacher" {
-  var room = Room.new()
+  var room = Room.new("key")
   for n in 1..=60 { room.enter(:student("s{n}"), ClientId(n)) }
   expect room.enter(:student("late"), ClientId(61)) fails Refusal { reason: "That table is full." }
   room.enter(:teacher, ClientId(62))

@@ -1,6 +1,7 @@
 // The state that all connections share: the tables, and an outbox for each client. A change runs on
 // a draft, so a command that's refused or panics leaves everything as it was.
-import shared_state { SharedState, Table, Tx, Visitor }
+import codec
+import shared_state { Queue, SharedState, Table, Tx, Visitor }
 import tasks
 import ./command { Command, refusal }
 import ./guide
@@ -9,6 +10,10 @@ import ./room { ClientId, Person, Room }
 // Without vowels, a code can't spell a word. Without l, it can't be misread as a 1.
 const code_letters: Str = "bcdfghjkmnpqrstvwxz"
 const code_size = 5
+
+// A table outlives its last connection, in case the classroom's network dropped. Past this many
+// deserted tables, the one that has waited longest is closed.
+const max_deserted = 1000
 
 const max_outbox_size = 64 << 10  // A client that falls further behind than this is disconnected.
 const any_output_added = tasks.Notify.new()
@@ -26,12 +31,14 @@ pub shared port Shared = SharedState<School>
 pub type School {
   clients: Table<ClientId, Client> = Table(),
   rooms: Table<Text, Room> = Table(),
+  deserted: Queue<Text> = Queue(),  // The codes of the rooms with nobody present, oldest first.
   arrivals: Int = 0,
 }
 
 fn School.visit_tables(edit self, edit visitor: Visitor) {
   @clients.visit(edit visitor)
   @rooms.visit(edit visitor)
+  @deserted.visit(edit visitor)
 }
 
 pub fn new() -> SharedState<School> { shared_state.new(School {}, School.visit_tables) }
@@ -62,6 +69,7 @@ pub fn School.run(edit self, edit tx: Tx, id: ClientId, command: Command) {
     :menu => @tell(edit tx, id, guide.sandwiches())
     :open => @open(edit tx, id)
     :join(code, name) => @enter(edit tx, id, code, :student(name))
+    :resume(code, key) => @resume(edit tx, id, code, key)
     :at_table(table_command) => {
       Membership { code, person } = @clients.at(id).membership
         else fail refusal("You aren't at a table. Type `join CODE NAME`, or `open` to teach.")
@@ -83,25 +91,48 @@ fn random_code() -> Text {
 fn School.open(edit self, edit tx: Tx, id: ClientId) {
   var code = random_code()
   while @rooms.has(code) { code = random_code() }
-  @rooms.put(code, Room.new())
+  key = codec.hex(Random.bytes(16))
+  @rooms.put(code, Room.new(key))
   @tell(edit tx, id, "Table {code} is open. Students type: join {code} NAME\n")
-  @tell(edit tx, id, "When they're here, type `seat NAME NAME NAME`, and then `start`.\n")
+  @tell(edit tx, id, "Keep this private, in case you're cut off: resume {code} {key}\n")
   @enter(edit tx, id, code, :teacher)
 }
 
-fn School.enter(edit self, edit tx: Tx, id: ClientId, code: Str, person: Person) {
+// The old connection may be dead without the server knowing yet, so the key takes its place.
+fn School.resume(edit self, edit tx: Tx, id: ClientId, code: Str, key: Str) {
+  @require_no_table(id)
+  room = @rooms.get(code) else fail refusal("No table has that code.")
+  if not room.is_teacher_key(key) { fail refusal("That isn't the table's key.") }
+  if room.present.get(:teacher) is some(earlier) {
+    @dismiss(edit tx, earlier, "! You've resumed from another connection. Goodbye.\n")
+  }
+
+  @enter(edit tx, id, code, :teacher)
+}
+
+fn School.require_no_table(self, id: ClientId) {
   if @is_at_table(id) { fail refusal("You're already at a table.") }
+}
+
+fn School.enter(edit self, edit tx: Tx, id: ClientId, code: Str, person: Person) {
+  @require_no_table(id)
   edit room = @rooms.get_to_edit(code) else fail refusal("No table has that code.")
+  if room.present.is_empty() { @deserted.retain(each => each != code) }
   room.enter(person, id)
+  greeting = room.greeting(person)
   @clients.at_to_edit(id).membership = Membership { code, person }
   @tell_table(edit tx, code, "{person.title()} is here.\n")
+  @tell(edit tx, id, greeting)
 }
 
 fn School.leave_table(edit self, edit tx: Tx, id: ClientId) {
   Membership { code, person } = @clients.at_to_edit(id).membership.take() else return
   @rooms.at_to_edit(code).leave(person)
   @tell_table(edit tx, code, "{person.title()} has left.\n")
-  if @rooms.at(code).present.is_empty() { @rooms.remove(code) }
+  if @rooms.at(code).present.is_empty() { @deserted.push_back(code) }
+  if @deserted.size() > max_deserted and @deserted.pop_front() is some(oldest) {
+    @rooms.remove(oldest)
+  }
 }
 
 fn School.tell(edit self, edit tx: Tx, id: ClientId, text: Str) {
