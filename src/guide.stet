@@ -12,6 +12,7 @@ pub const welcome: Str = """
 pub const goal: Str = """
   S is starch, P is protein and F is fat. The signs between them are links.
   Cut every link: the intestine only absorbs single letters (shown as dots).
+  Some cards only cut pairs, such as S=S or P:P, so others have to go first.
   You can't change your own organ's pH, so spend moves on the next one's.
 
   """
@@ -71,3 +72,4 @@ pub fn sandwiches() -> Text {
 }
 
 expect sandwiches().contains("cheese\n  1 bread    S=S-S=S-S=S\n  2 cheese   P:P+P:P*P:P\n")
+expect (welcome + goal + help + cards()).lines().all(line => line.size <= 80)

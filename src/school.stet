@@ -94,7 +94,7 @@ fn School.open(edit self, edit tx: Tx, id: ClientId) {
   key = codec.hex(Random.bytes(16))
   @rooms.put(code, Room.new(key))
   @tell(edit tx, id, "Table {code} is open. Students type: join {code} NAME\n")
-  @tell(edit tx, id, "Keep this private, in case you're cut off: resume {code} {key}\n")
+  @tell(edit tx, id, "Keep this private, in case you're cut off:\n  resume {code} {key}\n")
   @enter(edit tx, id, code, :teacher)
 }
 
