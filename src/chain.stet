@@ -86,6 +86,7 @@ pub spec fn should_cut(links: [Link?], at: Int, card: Enzyme, conditions: Condit
 // Cuts every link that the enzyme can, and returns the obstacle if there isn't any.
 pub fn Chain.cut(edit self, card: Enzyme, conditions: Conditions) -> Obstacle? {
   claim @places == old @places and @food == old @food
+  claim (result is none) == (@links != old @links)
   claim every at, link in old @links {
     @links[at] == if should_cut(old @links, at, card, conditions) { none } else { link }
   }

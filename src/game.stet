@@ -126,6 +126,11 @@ pub fn Game.play(edit self, card: Enzyme, target: Int) -> Obstacle? fails Illega
       and (old self).station().cards.has(card)
       and 0 <= target < @chains.size)
   claim if fails { identical(self, old self) }
+  claim if succeeds {
+    @station().moves == (old self).station().moves - 1
+      and is_permutation(@station().cards + [card], (old self).station().cards)
+  }
+
   claim every index, was in old @chains {
     every at, link in was.links {
       is_cut = succeeds and index == target and chain.should_cut(was.links, at, card, @conditions)
@@ -176,6 +181,16 @@ pub fn Game.pass(edit self) {
   require not @is_over()
   claim @position == old @position + 1
   claim @conditions == old @prepared
+
+  // The harm: the mouth or the stomach absorbs something.
+  claim if (old self).station().organ is :mouth | :stomach {
+    every index, chain in @chains {
+      every at, place in chain.places {
+        if place == :absorbed { (old self).chains[index].places[at] == :absorbed }
+      }
+    }
+  }
+
   claim every index, was in old @chains {
     every at, place in was.places {
       if place == :inside {

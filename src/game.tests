@@ -1,3 +1,4 @@
+import random
 import ./plans { follow }
 
 fn Game.drawings(self) -> List<Text> { @chains.map(chain => chain.drawing()) }
@@ -119,4 +120,67 @@ test "a team of any size can absorb all of any sandwich" {
   for round in winning_plans(sandwich)[team_size - 3] { follow(edit game, "{round}, pass") }
   expect game.is_over()
   expect game.count(:absorbed) == game.swallowed()
+}
+
+// A model that works on the drawings alone, from the rules as the players are told them.
+fn model_cut(drawing: Str, card: Str, ph: Int, has_bile: Bool) -> Text {
+  match card {
+    "amylase" if ph is 6..=7 => drawing.replace("-", " ")
+    "pepsin" if ph is 1..=3 => drawing.replace("+", " ")
+    "trypsin" if ph is 8..=9 => drawing.replace("*", " ")
+    "lipase" if ph is 7..=9 and has_bile => drawing.replace("~", " ")
+    "maltase" if ph is 6..=8 => replace_pieces(drawing, ["S=S"], "S S")
+    "peptidase" if ph is 7..=8 => replace_pieces(drawing, ["P:P"], "P P")
+    else => drawing
+  }
+}
+
+fn replace_pieces(drawing: Str, pieces: [Str], replacement: Str) -> Text {
+  drawing.split(' ').map(piece => if pieces.has(piece) { replacement } else { piece }).join(" ")
+}
+
+test "random games agree with the model" {
+  var rng = random.new(1), cards_that_cut = Set<Enzyme>()
+  for _ in 0..1000 {
+    var game = Game.new(rng.between(3, 5), Sandwich.all[rng.below(3)])
+    var model = game.drawings(), ph = 7, has_bile = false
+    for round in 0..game.route.size {
+      var next_ph = ph, next_has_bile = has_bile
+      for _ in 0..game.station().moves {
+        is_last = round == game.route.size - 1
+        dose = rng.between(1, 3)
+
+        // Leaning the way that a good team would gives every enzyme its chance.
+        shift = if rng.chance(0.9) == (round == 0) { -dose } else { dose }
+        if not is_last and rng.chance(0.6) and 1 <= next_ph + shift <= 9 {
+          game.prepare(if shift < 0 { :acid(dose) } else { :base(dose) })
+          next_ph += shift
+        } else if not is_last and round > 0 and not next_has_bile and rng.chance(0.3) {
+          game.prepare(:bile)
+          next_has_bile = true
+        } else if rng.choice(game.station().cards) is some(card) {
+          target = rng.below(model.size)
+          if game.play(card, target) is none { cards_that_cut.add(card) }
+          model[target] = model_cut(model[target], card.name, ph, has_bile)
+        }
+
+        expect game.drawings() == model
+      }
+
+      game.pass()
+      ph = next_ph
+      has_bile = next_has_bile
+      if round >= 2 {
+        model = model.map(row => replace_pieces(row, ["S", "P", "F"], "."))
+      }
+
+      expect game.drawings() == model
+    }
+
+    all = model.join("")
+    expect game.count(:absorbed) == all.count(".")
+    expect game.count(:passed_out) == all.count("S") + all.count("P") + all.count("F")
+  }
+
+  expect cards_that_cut.size == 6
 }
