@@ -18,6 +18,7 @@ pub const options: listener.Options = listener.Options {
   shutdown_timeout: 4s,
   idle_timeout: 15m,
   files_per_connection: 0,
+  memory_per_connection: 128 << 10,  // About 40 KB as measured, and an outbox that may fill.
   limits: tasks.Limits { cpu: :per_slice(10s), memory: 1 << 20 },
 }
 

@@ -1,8 +1,58 @@
-// Starts the built server, is greeted over a real socket, and stops it.
+// Plays the built server over real sockets: fifty tables at once, one of them full, beside a client
+// that sends a huge line and one that never reads.
 import exec
 import net
 import settings
+import tasks
 import unix
+
+const team: List<Text> = ["ann", "ben", "cat"]
+
+const winning_rounds: List<Text> = [
+  "play amylase 1\nplay amylase 2\nacid 3\nacid 1\npass",
+  "play pepsin 3\nplay pepsin 4\nbase 3\nbase 2\nbile\npass",
+  "play maltase 1\nplay maltase 2\nplay trypsin 3\nplay trypsin 4\n"
+    + "play peptidase 3\nplay peptidase 4\nplay lipase 5\nplay lipase 6\npass",
+]
+
+// Returns all that had arrived by the time that `wanted` did.
+fn read_until(client: net.Conn, wanted: Str) -> Text {
+  var seen = ""
+  while not seen.contains(wanted) {
+    seen.add((client.next() else panic("\"{wanted}\" never came after: {seen}")).utf8_lossy())
+  }
+
+  seen
+}
+
+fn ask(client: net.Conn, line: Str, wanted: Str) -> Text {
+  client.add("{line}\n".bytes)
+  read_until(client, wanted)
+}
+
+fn play_table(port: net.Port, student_count: Int) {
+  teacher = net.connect("127.0.0.1", port)
+  opened = ask(teacher, "open", " is open.")
+  code = (opened.cut_text("Table ").1 else panic("no code")).cut(' ').0
+
+  var students = List<net.Conn>()
+  for index in 0..student_count {
+    name = team.get(index) else "watcher{index}"
+    student = net.connect("127.0.0.1", port)
+    _ = ask(student, "join {code} {name}", "{name} is here.")
+    students.push(student)
+  }
+
+  _ = ask(teacher, "seat {team.join(" ")}\nstart club", "Round 1")
+  for index, round in winning_rounds {
+    _ = read_until(students[index], "{team[index]}, your turn")
+    students[index].add("{round}\n".bytes)
+  }
+
+  for student in students {
+    _ = read_until(student, "0 inside, 32 absorbed, 0 passed out")
+  }
+}
 
 fn main() {
   program = Env.get("PROGRAM") else panic("PROGRAM isn't set")
@@ -12,8 +62,18 @@ fn main() {
     else panic("the server didn't start")
   if Exec.stream(server, :output)?.next() is none { panic("the server didn't start") }
 
-  client = net.connect("127.0.0.1", port)
-  if not (client.next() else []).starts_with("LUNCH GOES DOWN") { panic("no greeting") }
+  {
+    deaf = net.connect("127.0.0.1", port)
+    deaf.add("help\n".repeat(10_000).bytes)
+    noisy = net.connect("127.0.0.1", port)
+    _ = ask(noisy, "x".repeat(10 << 20) + "\ncards", "lipase")
+
+    played = tasks.within(60s, () => {
+      tasks.map_index(50, index => play_table(port, if index == 0 { 60 } else { 3 }))
+    })
+
+    if played is not :whole(_) { panic("the games took too long") }
+  }
 
   // On Windows, :term is a kill.
   stopped = exec.stop(server, :term, 10s)
