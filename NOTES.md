@@ -14,3 +14,22 @@
 4. Only a letter that has been cut free is absorbed, and only in the intestine.
 5. Nobody else spends my cards or my moves, and only I or the teacher can end my turn.
 6. A team that plays well can absorb all of any sandwich on the menu.
+
+## Other rules
+- Four students are the mouth, stomach, duodenum and jejunum. A fifth is the ileum. With three, one
+  is the whole small intestine.
+- An illegal move costs nothing: a card that isn't held, a chain that doesn't exist, a pH outside 1
+  to 9, bile for the stomach or for an organ that has it, or any preparing by the last organ.
+- A round has no timer, and doesn't end by itself when the moves run out.
+- `start` alone serves the cheese sandwich.
+- The report names organs, and not students.
+- Case doesn't matter. A name is 1 to 16 letters (a-z) or digits, and is shown in lower case.
+- A table holds 60 students. Those without a seat watch.
+- A student who is cut off keeps their seat, and whoever next joins under that name has it. While
+  the server still sees the old connection the name is taken, so the student joins under another
+  and the teacher seats that.
+- During a game, `seat` can change who plays each organ, but not how many there are.
+- A teacher who is cut off comes back with `resume CODE KEY`, which ends their old connection.
+- A table with nobody at it is kept, until it's the oldest of more than 1,000 such tables.
+- Someone who isn't at a table is disconnected after five refused lines, or 15 quiet minutes.
+- A line over 256 bytes is refused. A client with 64 KB of news waiting for it is disconnected.
