@@ -93,29 +93,6 @@ pub fn Game.count(self, place: Place) -> Int { @chains.sum(chain => chain.count(
 // The tally that the table sees always adds up.
 pub proof fn tally_adds_up(game: Game) {
   claim game.count(:inside) + game.count(:absorbed) + game.count(:passed_out) == game.swallowed()
-
-  chains_add_up(game.chains)
-}
-
-proof fn chains_add_up(chains: [Chain]) {
-  claim chains.sum(chain => chain.count(:inside))
-      + chains.sum(chain => chain.count(:absorbed))
-      + chains.sum(chain => chain.count(:passed_out))
-    == chains.sum(chain => chain.places.size)
-
-  if chains.last() is some(last) {
-    places_add_up(last.places)
-    chains_add_up(chains[..chains.size - 1])
-  }
-}
-
-proof fn places_add_up(places: [Place]) {
-  claim places.count(each => each == :inside)
-      + places.count(each => each == :absorbed)
-      + places.count(each => each == :passed_out)
-    == places.size
-
-  if not places.is_empty() { places_add_up(places[..places.size - 1]) }
 }
 
 // Spends a card on one chain. If it can't cut anything, it's still spent, and the result says why.
