@@ -73,7 +73,7 @@ S is starch, P is protein and F is fat. The signs between the letters are links.
   at a pH that it tolerates. Nothing else cuts a link. Playing it costs that card and one move.
 - No letter appears, vanishes or changes its food. The counts of those inside, absorbed and passed
   out add up to those swallowed, and none is inside once the game is over.
-- No command moves a sandwich back, makes it skip an organ, or replaces it while it's inside.
+- While a sandwich is inside, no command moves it back or makes it skip an organ.
 - Only a letter with no links left is absorbed, and never by the mouth or the stomach.
 - Only the student seated at the organ with the food can spend cards or moves, and only that
   organ's. Only that student or the teacher can end the round, and only the teacher changes seats.

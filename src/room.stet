@@ -34,6 +34,11 @@ pub type Room {
   claim @seats.is_empty() or 3 <= @seats.size <= 5
   claim every name in @seats { @seats.count(each => each == name) == 1 }
   claim if @game is some(game) and not game.is_over() { game.route.size == @seats.size }
+  // Only commands touch the seats or the game, so the claims on `run` cover all that happens to
+  // them.
+  claim every method except [run, seat, start] {
+    @seats == (old self).seats and @game == (old self).game
+  }
 
 pub fn Room.new(teacher_key: Str) -> Room { Room { teacher_key } }
 
