@@ -85,7 +85,7 @@ pub spec fn should_cut(links: [Link?], at: Int, card: Enzyme, conditions: Condit
 
 // Cuts every link that the enzyme can, and returns the obstacle if there isn't any.
 pub fn Chain.cut(edit self, card: Enzyme, conditions: Conditions) -> Obstacle? {
-  claim @places == old @places and @food == old @food
+  claim @places == old @places and @food == old @food and @name == old @name
   claim (result is none) == (@links != old @links)
   claim every at, link in old @links {
     @links[at] == if should_cut(old @links, at, card, conditions) { none } else { link }
@@ -104,7 +104,7 @@ pub spec fn is_free(links: [Link?], letter: Int) -> Bool {
 }
 
 pub fn Chain.absorb_free_letters(edit self) {
-  claim @links == old @links and @food == old @food
+  claim @links == old @links and @food == old @food and @name == old @name
   claim every at, place in old @places {
     @places[at] == if place == :inside and is_free(@links, at) { :absorbed } else { place }
   }
@@ -116,7 +116,7 @@ pub fn Chain.absorb_free_letters(edit self) {
 }
 
 pub fn Chain.pass_out(edit self) {
-  claim @links == old @links and @food == old @food
+  claim @links == old @links and @food == old @food and @name == old @name
   claim every at, place in old @places {
     @places[at] == if place == :inside { :passed_out } else { place }
   }

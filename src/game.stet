@@ -3,6 +3,7 @@ import ./body { Organ, Station, TeamSize }
 import ./chain { Chain, Obstacle, Place }
 import ./enzyme { Conditions, Enzyme, Ph }
 import ./menu { Sandwich }
+import ./rules
 
 const saliva = Conditions { ph: 7 }
 
@@ -34,6 +35,10 @@ pub type Game {
   pub readonly past: List<Round> = [],
 }
   claim @past.size == @position <= @route.size
+  claim 3 <= @route.size <= 5 and @route[0].organ == :mouth and @route[1].organ == :stomach
+  // The harm: the mouth isn't neutral, or bile flows up into the mouth or the stomach.
+  claim if @position == 0 { @conditions.ph == 7 and not @prepared.has_bile }
+  claim if @position <= 1 { not @conditions.has_bile }
   // Nothing passes out early, and nothing is left behind.
   claim every chain in @chains {
     every place in chain.places {
@@ -98,21 +103,13 @@ pub proof fn tally_adds_up(game: Game) {
 // Spends a card on one chain. If it can't cut anything, it's still spent, and the result says why.
 pub fn Game.play(edit self, card: Enzyme, target: Int) -> Obstacle? fails IllegalMove {
   require not @is_over()
-  claim succeeds
-    == ((old self).station().moves > 0
-      and (old self).station().cards.has(card)
-      and 0 <= target < @chains.size)
+  claim succeeds == rules.may_play(old self, card, target)
+  claim if succeeds { rules.has_played(old self, self, card, target) }
   claim if fails { identical(self, old self) }
-  claim if succeeds {
-    @station().moves == (old self).station().moves - 1
-      and is_permutation(@station().cards + [card], (old self).station().cards)
-  }
 
-  claim every index, was in old @chains {
-    every at, link in was.links {
-      is_cut = succeeds and index == target and chain.should_cut(was.links, at, card, @conditions)
-      @chains[index].links[at] == if is_cut { none } else { link }
-    }
+  // A card is only called wasted if it cut nothing.
+  claim if succeeds {
+    (result is none) == (@chains[target].links != (old @chains)[target].links)
   }
 
   // The harm: a link of another kind is cut, or one is cut at a pH that the enzyme can't stand.
@@ -138,6 +135,8 @@ fn with_ph(conditions: Conditions, ph: Int) -> Conditions {
 // Spends a move on the conditions that the next organ will have.
 pub fn Game.prepare(edit self, preparation: Preparation) fails IllegalMove {
   require not @is_over()
+  claim succeeds == rules.may_prepare(old self, preparation)
+  claim if succeeds { rules.has_prepared(old self, self, preparation) }
   claim if fails { identical(self, old self) }
 
   next = @next_station() else fail IllegalMove.no_next_organ

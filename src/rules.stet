@@ -1,0 +1,70 @@
+// When each move is legal, and all that it does, written apart from the code that makes it. Only
+// claims use these: game.stet's for one step of a game, and room.stet's for a command at a table.
+import ./chain
+import ./enzyme { Enzyme }
+import ./game { Game, Preparation }
+
+pub spec fn may_play(game: Game, card: Enzyme, target: Int) -> Bool {
+  game.route.get(game.position) is some(here)
+    and here.moves > 0
+    and here.cards.has(card)
+    and 0 <= target < game.chains.size
+}
+
+pub spec fn may_prepare(game: Game, preparation: Preparation) -> Bool {
+  game.route.get(game.position + 1) is some(next)
+    and game.route[game.position].moves > 0
+    and match preparation {
+      :acid(dose) => game.prepared.ph - dose >= 1
+      :base(dose) => game.prepared.ph + dose <= 9
+      :bile => next.organ != :stomach and not game.prepared.has_bile
+    }
+}
+
+// The organ with the food has paid one move and these cards. It keeps the food and its own
+// conditions, and no other organ pays anything.
+spec fn has_paid(was: Game, now: Game, cards: [Enzyme]) -> Bool {
+  now.position == was.position
+    and now.conditions == was.conditions
+    and now.past == was.past
+    and now.route.size == was.route.size
+    and every at, station in was.route {
+      if at == was.position {
+        now.route[at].organ == station.organ
+          and now.route[at].moves == station.moves - 1
+          and is_permutation(now.route[at].cards + cards, station.cards)
+      } else {
+        now.route[at] == station
+      }
+    }
+}
+
+// The card has cut what it should in that one chain. What's prepared for the next organ stays.
+pub spec fn has_played(was: Game, now: Game, card: Enzyme, target: Int) -> Bool {
+  has_paid(was, now, [card])
+    and now.prepared == was.prepared
+    and now.chains.size == was.chains.size
+    and every index, before in was.chains {
+      now.chains[index].name == before.name
+        and now.chains[index].places == before.places
+        and every at, link in before.links {
+          is_cut = index == target and chain.should_cut(before.links, at, card, was.conditions)
+          now.chains[index].links[at] == if is_cut { none } else { link }
+        }
+    }
+}
+
+// Acid and base shift the next organ's pH by their dose, and bile gives it bile. None costs a card
+// or touches the food.
+pub spec fn has_prepared(was: Game, now: Game, preparation: Preparation) -> Bool {
+  shift = match preparation {
+    :acid(dose) => -dose
+    :base(dose) => dose
+    :bile => 0
+  }
+
+  has_paid(was, now, [])
+    and now.chains == was.chains
+    and now.prepared.ph == was.prepared.ph + shift
+    and now.prepared.has_bile == (was.prepared.has_bile or preparation is :bile)
+}
