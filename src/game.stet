@@ -155,23 +155,13 @@ pub fn Game.prepare(edit self, preparation: Preparation) fails IllegalMove {
 // Ends the round. The intestine absorbs what's free, and the rest moves along.
 pub fn Game.pass(edit self) {
   require not @is_over()
-  claim @position == old @position + 1
-  claim @conditions == old @prepared
+  claim rules.has_passed(old self, self)
 
   // The harm: the mouth or the stomach absorbs something.
   claim if (old self).station().organ is :mouth | :stomach {
     every index, chain in @chains {
       every at, place in chain.places {
         if place == :absorbed { (old self).chains[index].places[at] == :absorbed }
-      }
-    }
-  }
-
-  claim every index, was in old @chains {
-    every at, place in was.places {
-      if place == :inside {
-        is_absorbed = (old self).station().organ.absorbs and chain.is_free(was.links, at)
-        (@chains[index].places[at] == :absorbed) == is_absorbed
       }
     }
   }

@@ -7,6 +7,7 @@ import ./game { Game }
 import ./guide
 import ./menu { Sandwich }
 import ./report
+import ./rules
 import ./turn
 
 // Five play, and the rest of a class can watch.
@@ -75,6 +76,16 @@ pub fn Room.run(edit self, person: Person, command: TableCommand) -> Reply {
   }
 
   claim person == :teacher or @seats == (old self).seats
+  claim if fails { identical(self, old self) }
+
+  // Only `pass` and `hurry` end a round, and a command that isn't a move does nothing else to it.
+  claim if succeeds and (old self).game is some(was) and not was.is_over() {
+    @game is some(now) and match command {
+      :pass | :hurry(_) => rules.has_passed(was, now)
+      :move(_) => now.position == was.position
+      :who | :team | :look | :seat(_) | :start(_) => now == was
+    }
+  }
 
   match command {
     :who => :to_sender(@roll_call())

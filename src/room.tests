@@ -83,6 +83,15 @@ test "only the student with the food can move" {
   expect room.hear("ann", line).starts_with("The mouth ")
 }
 
+test "a new player takes over the round as it stands, wherever the food is" {
+  var room = room_at_lunch()
+  _ = room.hear("ann", "acid 3")
+  for player in ["ann", "ben"].first_items(each(0..3)) { _ = room.hear(player, "pass") }
+  before = copy room.game
+  expect room.hear("teacher", "seat dan eve fay").contains(", your turn")
+  expect room.game == before
+}
+
 test "the table is told what each move did" {
   var room = room_at_lunch()
   expect room.hear("ann", "play amylase {each("0", "4", "ham")}")

@@ -68,3 +68,22 @@ pub spec fn has_prepared(was: Game, now: Game, preparation: Preparation) -> Bool
     and now.prepared.ph == was.prepared.ph + shift
     and now.prepared.has_bile == (was.prepared.has_bile or preparation is :bile)
 }
+
+// The food has moved one organ along, into the conditions that were prepared, and those carry on
+// down. Nothing is spent or cut, and an organ that absorbs has taken just the free letters.
+pub spec fn has_passed(was: Game, now: Game) -> Bool {
+  was.route.get(was.position) is some(here)
+    and now.position == was.position + 1
+    and now.conditions == was.prepared
+    and now.prepared == was.prepared
+    and now.route == was.route
+    and game.same_letters(was.chains, now.chains)
+    and every index, before in was.chains {
+      now.chains[index].name == before.name
+        and now.chains[index].links == before.links
+        and every at, place in before.places {
+          is_absorbed = here.organ.absorbs and chain.is_free(before.links, at)
+          place != :inside or (now.chains[index].places[at] == :absorbed) == is_absorbed
+        }
+    }
+}
