@@ -36,3 +36,9 @@ test "every sandwich has starch, protein and fat" {
   chains = each(Sandwich.all).chains()
   expect Set.of(chains.map(each => each.food)).size == 3
 }
+
+test "each chain has a name of its own, which a player can type and which isn't a number" {
+  chains = each(Sandwich.all).chains()
+  expect Set.of(chains.map(each => each.name)).size == chains.size
+  expect chains.all(each => each.name != "" and each.name.bytes.all(byte => byte is 'a'..='z'))
+}

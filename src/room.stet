@@ -60,6 +60,36 @@ pub fn Room.enter(edit self, person: Person, id: ClientId) {
 
 pub fn Room.leave(edit self, person: Person) { @present.retain((each, _) => each != person) }
 
+// Who may give each command, and when.
+spec fn Room.allows(self, person: Person, command: TableCommand) -> Bool {
+  if @game is some(game) and game.position < game.route.size {
+    is_player = person == :student(@seats[game.position])
+    return match command {
+      :who | :team | :look => true
+      :seat(names) => person == :teacher and names.size == @seats.size and @can_seat(names)
+      :start(_) => false
+      :hurry(organ) => person == :teacher and organ == game.route[game.position].organ
+      :move(move) => is_player and rules.may_move(game, move)
+      :pass => is_player
+    }
+  }
+
+  match command {
+    :who => true
+    :team => @seats.size > 0
+    :look => @game is not none
+    :seat(names) => person == :teacher and 3 <= names.size <= 5 and @can_seat(names)
+    :start(_) => person == :teacher and @seats.size > 0
+    :hurry(_) | :move(_) | :pass => false
+  }
+}
+
+spec fn Room.can_seat(self, names: [Name]) -> Bool {
+  every name in names {
+    names.count(each => each == name) == 1 and (@present.has(:student(name)) or @seats.has(name))
+  }
+}
+
 pub fn Room.run(edit self, person: Person, command: TableCommand) -> Reply {
   // No command moves a sandwich back, makes it skip an organ, or swaps it for another.
   claim if (old self).game is some(was) and not was.is_over() {
@@ -76,14 +106,29 @@ pub fn Room.run(edit self, person: Person, command: TableCommand) -> Reply {
   }
 
   claim person == :teacher or @seats == (old self).seats
+  claim succeeds == (old self).allows(person, command)
   claim if fails { identical(self, old self) }
+  claim identical(@present, old @present)
+  claim if succeeds {
+    @seats == if command is :seat(names) { names } else { old @seats }
+  }
 
-  // Only `pass` and `hurry` end a round, and a command that isn't a move does nothing else to it.
+  // Only `pass` and `hurry` end a round, a move is made just as it was typed, and no other command
+  // touches a game in play.
   claim if succeeds and (old self).game is some(was) and not was.is_over() {
     @game is some(now) and match command {
       :pass | :hurry(_) => rules.has_passed(was, now)
-      :move(_) => now.position == was.position
+      :move(move) => rules.has_moved(was, now, move)
       :who | :team | :look | :seat(_) | :start(_) => now == was
+    }
+  }
+
+  // Between games, only `start` changes anything, and it serves the sandwich that was asked for.
+  claim if succeeds and not (old self).is_playing() {
+    if command is :start(sandwich) {
+      @game is some(now) and rules.is_fresh(now, @seats.size, sandwich)
+    } else {
+      @game == old @game
     }
   }
 

@@ -1,8 +1,19 @@
 // When each move is legal, and all that it does, written apart from the code that makes it. Only
 // claims use these: game.stet's for one step of a game, and room.stet's for a command at a table.
+import ./body { TeamSize }
 import ./chain
+import ./command { Move }
 import ./enzyme { Enzyme }
 import ./game { Game, Preparation }
+import ./menu { Sandwich }
+
+// A whole sandwich is in the mouth, and nothing has been spent or prepared.
+pub spec fn is_fresh(game: Game, team_size: TeamSize, sandwich: Sandwich) -> Bool {
+  game.position == 0
+    and game.chains == sandwich.chains()
+    and game.route == body.route(team_size)
+    and game.prepared == game.conditions
+}
 
 pub spec fn may_play(game: Game, card: Enzyme, target: Int) -> Bool {
   game.route.get(game.position) is some(here)
@@ -86,4 +97,27 @@ pub spec fn has_passed(was: Game, now: Game) -> Bool {
           place != :inside or (now.chains[index].places[at] == :absorbed) == is_absorbed
         }
     }
+}
+
+// A player names a chain by its name, or by its number from 1.
+pub spec fn names_chain(game: Game, word: Str, index: Int) -> Bool {
+  game.chains.get(index) is some(named) and (word == named.name or word == "{index + 1}")
+}
+
+pub spec fn may_move(game: Game, move: Move) -> Bool {
+  match move {
+    :play(card, word) => any index in 0..game.chains.size {
+      names_chain(game, word, index) and may_play(game, card, index)
+    }
+    :prepare(preparation) => may_prepare(game, preparation)
+  }
+}
+
+pub spec fn has_moved(was: Game, now: Game, move: Move) -> Bool {
+  match move {
+    :play(card, word) => any index in 0..was.chains.size {
+      names_chain(was, word, index) and has_played(was, now, card, index)
+    }
+    :prepare(preparation) => has_prepared(was, now, preparation)
+  }
 }

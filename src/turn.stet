@@ -5,6 +5,7 @@ import ./command { Move, refusal }
 import ./enzyme { Conditions, Enzyme }
 import ./game { Game, IllegalMove, Preparation }
 import ./guide
+import ./rules
 
 table rule_text(illegal: IllegalMove) -> Str {
   :out_of_moves      => "You have no moves left. Type `pass`."
@@ -27,6 +28,9 @@ pub fn obstacle_text(obstacle: Obstacle, card: Enzyme, conditions: Conditions) -
 
 // Fails with a Refusal if the move is illegal.
 pub fn make_move(edit game: Game, move: Move) -> Text {
+  claim succeeds == rules.may_move(old game, move)
+  claim if succeeds { rules.has_moved(old game, game, move) }
+
   organ = game.station().organ
   story = match move {
     :play(card, target) => play(edit game, card, target)
