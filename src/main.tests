@@ -147,6 +147,47 @@ fn serve_lunch() -> Text {
   code
 }
 
+test "the whole table hears each step of a game, and no other table does" with scenarios {
+  with_server(() => {
+    _ = open_table("other teacher", [])
+    _ = open_table("teacher", ["ann", "ben", "cat", "dan"])
+    steps: List<(Str, Str, Str)> = [
+      ("teacher", "seat ann ben cat", "The team:\n"),
+      ("teacher", "start", "Lunch is a cheese sandwich.\n"),
+      ("ann", "play amylase bread", "The mouth plays amylase on the bread. Snip!\n"),
+      ("ann", "acid 2", "The mouth calls for acid. The stomach is set for pH 5, no bile.\n"),
+      ("ann", "pass", "The mouth sends the food down.\n"),
+      ("ben", "play pepsin 2", "The stomach plays pepsin on the cheese.\n  Wasted: it needs pH"),
+      ("ben", "base 3", "The stomach calls for bicarbonate. The intestine is set for pH 8, no"),
+      ("teacher", "seat ann cat ben", "The teacher is here.\nThe mouth is ann.\n"),
+      ("cat", "bile", "The stomach calls for bile. The intestine is set for pH 8, with bile.\n"),
+      ("teacher", "hurry stomach", "The teacher calls time. The stomach sends the food down.\n"),
+      ("ben", "play lipase 3", "The intestine plays lipase on the butter. Snip!\n"),
+      ("ben", "pass", "The intestine absorbs 3 letters, and passes on what's left.\n\n=== After"),
+    ]
+    for (sender, line, opening) in steps {
+      story = send(sender, line)
+      expect story.starts_with(opening)
+      for name in ["teacher", "ann", "ben", "cat", "dan"] {
+        expect receive(name) == if name == sender { "" } else { story }
+      }
+    }
+
+    expect receive("other teacher") == ""
+  })
+}
+
+test "only the sender hears an answer or a refusal" with scenarios {
+  with_server(() => {
+    _ = serve_lunch()
+    for line in ["help", "cards", "menu", "who", "team", "look", "bile", "start", "play", "x"] {
+      expect send("ann", line) != ""
+    }
+
+    for name in ["teacher", "ben", "cat"] { expect receive(name) == "" }
+  })
+}
+
 test "a pass and the teacher's hurry at the same moment end just one round" with scenarios {
   with_server(() => {
     _ = serve_lunch()

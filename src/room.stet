@@ -132,6 +132,11 @@ pub fn Room.run(edit self, person: Person, command: TableCommand) -> Reply {
     }
   }
 
+  // Only the answer to a question is kept from the rest of the table.
+  claim if succeeds {
+    (result is :to_sender(_)) == (command is :who | :team | :look)
+  }
+
   match command {
     :who => :to_sender(@roll_call())
     :team => :to_sender(board.team(@team()))

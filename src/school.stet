@@ -63,6 +63,21 @@ pub fn School.take_outbox(edit self, id: ClientId) -> Outbox {
 }
 
 pub fn School.run(edit self, edit tx: Tx, id: ClientId, command: Command) {
+  // The sender's own table is given the command that was typed, in the sender's own name.
+  claim before Room.run(room, sender, given) {
+    (old @clients).get(id)?.membership is some(own)
+      and identical(room, (old @rooms).at(own.code))
+      and sender == own.person
+      and command == :at_table(given)
+  }
+
+  // Its reply is passed on whole, to those that it's meant for.
+  claim after Room.run returned :to_sender(answer) { School.tell(id: id, text: answer) called }
+  claim after Room.run returned :to_everyone(news) {
+    (old @clients).get(id)?.membership is some(own)
+      and School.tell_table(code: own.code, text: news) called
+  }
+
   match command {
     :help => @tell(edit tx, id, guide.help)
     :cards => @tell(edit tx, id, guide.cards())
@@ -144,6 +159,10 @@ fn School.tell(edit self, edit tx: Tx, id: ClientId, text: Str) {
 }
 
 fn School.tell_table(edit self, edit tx: Tx, code: Str, text: Str) {
+  spec listeners = (old @rooms).at(code).present.values()
+  claim every listener in listeners { School.tell(id: listener, text: text) called }
+  claim before School.tell(_, _, told, _) { listeners.has(told) }
+
   for id in @rooms.at(code).present.values() { @tell(edit tx, id, text) }
 }
 
