@@ -234,6 +234,27 @@ test "only a table's own key makes someone its teacher" with scenarios {
   })
 }
 
+test "no student or stranger is sent the teacher's key" with scenarios {
+  with_server(() => {
+    (code, key) = open_with_key("old laptop")
+    students = ["ann", "ben", "cat", "dan", "eve"]
+    var seen = send("eve", "resume {code} guess")
+    for name in students[..3] { seen.add(send(name, "join {code} {name}")) }
+    _ = send("old laptop", "seat ann ben cat\nstart")
+    seen.add(send("dan", "join {code} ann\njoin {code} dan"))
+    _ = send("new laptop", "resume {code} {key}\nresume {code} {key}\nseat ann ben {key}")
+    for name in students[..3] {
+      seen.add(send(name, "help\nwho\nteam\nlook\nstart\nacid 1\npass"))
+    }
+
+    seen.add(send("eve", "join {code} eve"))
+    close("new laptop")
+    for name in students { seen.add(receive(name)) }
+    expect seen.count("=== After lunch ===") == 4
+    expect not seen.contains(key)
+  })
+}
+
 test "a game survives everyone being cut off" with scenarios {
   with_server(() => {
     code = serve_lunch()

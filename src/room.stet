@@ -1,4 +1,6 @@
 // One table in the classroom: who is at it, and what each of them may do.
+part privacy
+
 import sha256
 import ./board
 import ./body { max_team_size, min_team_size }
@@ -35,15 +37,24 @@ pub type Room {
   claim @seats.is_empty() or 3 <= @seats.size <= 5
   claim every name in @seats { @seats.count(each => each == name) == 1 }
   claim if @game is some(game) and not game.is_over() { game.route.size == @seats.size }
+  claim every method { @teacher_key == (old self).teacher_key }
   // Only commands touch the seats or the game, so the claims on `run` cover all that happens to
   // them.
   claim every method except [run, seat, start] {
     @seats == (old self).seats and @game == (old self).game
   }
 
-pub fn Room.new(teacher_key: Str) -> Room { Room { teacher_key } }
+pub fn Room.new(teacher_key: Str) -> Room {
+  claim result.teacher_key == teacher_key
 
-pub fn Room.is_teacher_key(self, key: Str) -> Bool { sha256.constant_time_eq(key, @teacher_key) }
+  Room { teacher_key }
+}
+
+pub fn Room.is_teacher_key(self, key: Str) -> Bool {
+  claim result == (key == @teacher_key)
+
+  sha256.constant_time_eq(key, @teacher_key)
+}
 
 fn Room.students(self) -> List<Name> {
   @present.filter_map((person, _) => if person is :student(name) { name } else { none })
@@ -66,7 +77,8 @@ spec fn Room.allows(self, person: Person, command: TableCommand) -> Bool {
     is_player = person == :student(@seats[game.position])
     return match command {
       :who | :team | :look => true
-      :seat(names) => person == :teacher and names.size == @seats.size and @can_seat(names)
+      :seat(names) =>
+        person == :teacher and names.size == @seats.size and are_available(names, @present, @seats)
       :start(_) => false
       :hurry(organ) => person == :teacher and organ == game.route[game.position].organ
       :move(move) => is_player and rules.may_move(game, move)
@@ -78,15 +90,17 @@ spec fn Room.allows(self, person: Person, command: TableCommand) -> Bool {
     :who => true
     :team => @seats.size > 0
     :look => @game is not none
-    :seat(names) => person == :teacher and 3 <= names.size <= 5 and @can_seat(names)
+    :seat(names) =>
+      person == :teacher and 3 <= names.size <= 5 and are_available(names, @present, @seats)
     :start(_) => person == :teacher and @seats.size > 0
     :hurry(_) | :move(_) | :pass => false
   }
 }
 
-spec fn Room.can_seat(self, names: [Name]) -> Bool {
+// Each is named once, and is at the table or already has a seat.
+spec fn are_available(names: [Name], present: Map<Person, ClientId>, seats: [Name]) -> Bool {
   every name in names {
-    names.count(each => each == name) == 1 and (@present.has(:student(name)) or @seats.has(name))
+    names.count(each => each == name) == 1 and (present.has(:student(name)) or seats.has(name))
   }
 }
 
@@ -205,14 +219,20 @@ fn Room.seat(edit self, names: [Name]) {
     fail refusal("The game in play has {@seats.size} organs.")
   }
 
+  require_available(names, @present, @seats)
+  @seats = copy names
+}
+
+// This isn't given the whole Room, so that privacy.stet needn't look inside its loop.
+fn require_available(names: [Name], present: Map<Person, ClientId>, seats: [Name]) {
+  claim succeeds == are_available(names, present, seats)
+
   for name in names {
     if names.count(each => each == name) > 1 { fail refusal("{name} can only have one seat.") }
-    if not @present.has(:student(name)) and not @seats.has(name) {
+    if not present.has(:student(name)) and not seats.has(name) {
       fail refusal("{name} isn't at this table.")
     }
   }
-
-  @seats = copy names
 }
 
 fn Room.start(edit self, sandwich: Sandwich) {

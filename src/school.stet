@@ -78,6 +78,21 @@ pub fn School.run(edit self, edit tx: Tx, id: ClientId, command: Command) {
       and School.tell_table(code: own.code, text: news) called
   }
 
+  // Someone only becomes a teacher by opening a table, or with that table's own key.
+  claim before School.enter(_, _, entrant, table, role) {
+    entrant == id and match command {
+      :open => role == :teacher and not (old @rooms).has(table)
+      :join(code, name) => table == code and role == :student(name)
+      :resume(code, key) => table == code
+        and role == :teacher
+        and (old @rooms).get(code) is some(room)
+        and room.is_teacher_key(key)
+      else => false
+    }
+  }
+
+  claim never uses Room.is_teacher_key except [School.resume]
+
   match command {
     :help => @tell(edit tx, id, guide.help)
     :cards => @tell(edit tx, id, guide.cards())

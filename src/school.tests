@@ -35,3 +35,72 @@ test "a client that stops reading is dropped, and the others carry on" {
   expect outbox.is_last and outbox.text.ends_with("! You fell too far behind. Goodbye.\n")
   expect outbox.text.size < max_outbox_size + 100
 }
+
+// With so few clients and names, generated steps often meet.
+type Sender = teacher | ann | ben | cat | dan
+
+type Line =
+  | join(Sender)
+  | guess_key
+  | resume
+  | quit
+  | seat(List<Sender>)
+  | send(command.TableCommand)
+
+fn Line.to_command(self, code: Str, key: Str) -> Command {
+  match self {
+    :join(student) => :join(code, student.name)
+    :guess_key => :resume(code, "aa".repeat(15) + "bb")
+    :resume => :resume(code, key)
+    :quit => :quit
+    :seat(team) => :at_table(:seat(team.map(student => command.Name(student.name))))
+    :send(typed) => :at_table(typed)
+  }
+}
+
+const first_steps: List<(Sender, Line)> = [
+  (:ann, :join(:ann)),
+  (:ben, :join(:ben)),
+  (:cat, :join(:cat)),
+  (:dan, :guess_key),
+  (:teacher, :seat([:ann, :ben, :cat])),
+  (:teacher, :send(:start(:cheese))),
+  (:dan, :join(:dan)),
+]
+
+// Opens a table whose key is one byte repeated, takes the steps, and returns all that anyone is
+// told. The key is only blanked out of the reply to `open`.
+fn transcript(key_byte: u8, steps: [(Sender, Line)]) -> List<Text> {
+  var school = School {}, tx = Tx.for_test(), heard = List<Text>()
+  var ids = Sender.all.map(_ => school.arrive())
+  key = List.filled(16, key_byte)
+  for _ in 0..code_size { Random.below.answer_next(0) }
+  Random.bytes.answer_next(key)
+  school.run(edit tx, ids[0], :open)
+  heard.push(school.take_outbox(ids[0]).text.replace(codec.hex(key), "KEY"))
+  expect heard[0].contains("resume bbbbb KEY\n")
+
+  for (sender, line) in steps {
+    school.run(edit tx, ids[Int(sender)], line.to_command("bbbbb", codec.hex(key))) catch refused {
+      heard.push(refused.reason)
+    }
+
+    for edit id in ids {
+      outbox = school.take_outbox(id)
+      heard.push(outbox.text)
+      if outbox.is_last {
+        school.depart(edit tx, id)
+        id = school.arrive()
+      }
+    }
+  }
+
+  heard
+}
+
+test "nothing but the reply to `open` depends on the teacher's key" (steps: List<(Sender, Line)>) {
+  for size in 0..=first_steps.size {
+    all = first_steps[..size] + steps
+    expect transcript(0xaa, all) == transcript(0x13, all)
+  }
+}
