@@ -59,10 +59,21 @@ fn is_within_reach(links: [Link?], at: Size, card: Enzyme) -> Bool {
 // Why an enzyme would cut nothing.
 pub type Obstacle = no_such_link | wrong_acidity | no_bile | no_pairs
 
-pub fn Chain.obstacle(self, card: Enzyme, conditions: Conditions) -> Obstacle? {
-  if not @links.has(card.link) { return :no_such_link }
+fn obstacle_in(conditions: Conditions, card: Enzyme) -> Obstacle? {
   if not card.tolerates(conditions.ph) { return :wrong_acidity }
-  if card.need is :bile and not conditions.has_bile { return :no_bile }
+  if card.need is :bile and not conditions.has_bile { :no_bile } else { none }
+}
+
+// Why an enzyme wouldn't cut this one link, whatever it does to the others.
+pub fn Chain.obstacle_at(self, at: Size, card: Enzyme, conditions: Conditions) -> Obstacle? {
+  if @links[at] != card.link { return :no_such_link }
+  if obstacle_in(conditions, card) is some(obstacle) { return obstacle }
+  if is_within_reach(@links, at, card) { none } else { :no_pairs }
+}
+
+fn Chain.obstacle(self, card: Enzyme, conditions: Conditions) -> Obstacle? {
+  if not @links.has(card.link) { return :no_such_link }
+  if obstacle_in(conditions, card) is some(obstacle) { return obstacle }
   for at in 0..@links.size {
     if is_within_reach(@links, at, card) { return none }
   }

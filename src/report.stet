@@ -6,6 +6,7 @@ import ./chain { Chain }
 import ./enzyme { Enzyme, Food }
 import ./game { Game }
 import ./guide
+import ./misses
 import ./turn
 
 table nutrient(food: Food) -> Str {
@@ -76,24 +77,24 @@ fn pointers(chain: Chain) -> Text {
   "{" ".repeat(guide.chain_indent)}{marks.trim_end()}\n"
 }
 
-// A line for each organ that was dealt the card, saying what stood in its way when its round ended.
+// For each organ that was dealt the card, a line for each thing that stood in its way.
 fn missed_chances(game: Game, index: Size, card: Enzyme) -> Text {
   var rows = ""
   for position, dealt in body.route(game.route.size) {
     if not dealt.cards.has(card) { continue }
-    round = game.past[position]
-    left = game.route[position]
-    why: Text = if round.chains[index].obstacle(card, round.conditions) is some(obstacle) {
-      turn.obstacle_text(obstacle, card, round.conditions)
-    } else if not left.cards.has(card) {
-      "the cards were already spent"
-    } else if left.moves == 0 {
-      "the moves ran out"
-    } else {
-      "it was ready, but wasn't played"
-    }
+    reasons = misses.reasons(game, position, index, card)
+    for reason in reasons {
+      why: Text = match reason {
+        :blocked(:no_pairs) if reasons.size > 1 =>
+          "it only cuts pairs, and some pieces are too long"
+        :blocked(obstacle) => turn.obstacle_text(obstacle, card, game.past[position].conditions)
+        :cards_spent => "the cards were already spent"
+        :out_of_moves => "the moves ran out"
+        :not_played => "it was ready, but wasn't played"
+      }
 
-    rows.add("    {card.link.sign} {card.name} in the {dealt.organ.name}: {why}\n")
+      rows.add("    {card.link.sign} {card.name} in the {dealt.organ.name}: {why}\n")
+    }
   }
 
   rows

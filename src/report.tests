@@ -1,3 +1,4 @@
+import random
 import ./menu { Sandwich }
 import ./plans { follow }
 
@@ -50,6 +51,18 @@ test "a cut that could have been made is traced to each organ that had the card"
   expect report.contains("That went straight through!")
 }
 
+test "a pair and a longer piece of one chain each get their own reason" {
+  report =
+    report_after(3, :cheese, ["acid 3, acid 1, pass", "pepsin 2, base 3, base 1, pass", "pass"])
+  expect report.contains("""
+      2 cheese   P:P P:P*P:P
+                  ^   ^ ^ ^
+        * trypsin in the intestine: it needs pH 8-9, not 7
+        : peptidase in the intestine: it was ready, but wasn't played
+        : peptidase in the intestine: it only cuts pairs, and some pieces are too long
+    """)
+}
+
 test "a perfect game has no missed cuts" {
   report = report_after(3, :cheese, [
     "amylase 1, acid 3, acid 1, pass",
@@ -57,4 +70,113 @@ test "a perfect game has no missed cuts" {
     "maltase 1, trypsin 2, peptidase 2, lipase 3, pass",
   ])
   expect report.contains("Not a crumb wasted!") and not report.contains("^")
+}
+
+// Spends some or all of a round's moves, leaning the way that a good team would.
+fn play_at_random(edit game: Game, edit rng: random.Rng) {
+  for _ in 0..rng.below(12) {
+    dose = rng.between(1, 3)
+    step = if rng.chance(0.4) and rng.choice(game.station().cards) is some(card) {
+      suited = game.chains.find_where(chain => chain.links.has(card.link))
+      "{card.name} {(if rng.chance(0.6) { suited else 0 } else { rng.below(game.chains.size) }) + 1}"
+    } else if rng.chance(0.2) {
+      "bile"
+    } else {
+      if rng.chance(0.9) == (game.position == 1) { "base {dose}" } else { "acid {dose}" }
+    }
+
+    follow(edit game, step) catch _ {}  // An illegal move costs nothing.
+  }
+}
+
+// The cards, as README.md gives them.
+table ModelCard | sign: u8 | lowest: Int | highest: Int {
+  amylase       | '-'      | 6           | 7
+  maltase       | '='      | 6           | 8
+  pepsin        | '+'      | 1           | 3
+  trypsin       | '*'      | 8           | 9
+  peptidase     | ':'      | 7           | 8
+  lipase        | '~'      | 7           | 9
+}
+
+// Why the sign in this column of a chain's drawing was left. `ending` is the game just before an
+// organ passed, so this doesn't rely on what the game keeps for the report.
+fn model_reason(ending: Game, index: Size, column: Size, card: ModelCard) -> Text {
+  ph = ending.conditions.ph
+  if ph < card.lowest or ph > card.highest {
+    return "it needs pH {card.lowest}-{card.highest}, not {ph}"
+  }
+
+  if card is :lipase and not ending.conditions.has_bile {
+    return "it needs bile to break up the fat"
+  }
+
+  padded = " {ending.chains[index].drawing()} "
+  if card is :maltase | :peptidase and padded[column - 1..column + 4] is not " S=S " | " P:P " {
+    return "it only cuts pairs, and the pieces are too long"
+  }
+
+  if ending.station().cards.all(held => held.name != card.name) {
+    return "the cards were already spent"
+  }
+
+  if ending.station().moves == 0 { "the moves ran out" } else { "it was ready, but wasn't played" }
+}
+
+data ModelRound { dealt: body.Station, ending: Game }
+
+// A mark under each sign of a chain's last drawing, and each reason that an organ had to leave one.
+fn model_misses(drawing: Str, index: Size, rounds: [ModelRound]) -> Text {
+  marks = drawing.bytes.map(byte => if "-=+*:~".has(byte) { "^" } else { " " }).join("")
+  var rows = "             {marks.trim_end()}\n"
+  for card in ModelCard.all {
+    for round in rounds {
+      if round.dealt.cards.all(held => held.name != card.name) { continue }
+      var reasons = List<Text>()
+      for column, byte in drawing.bytes {
+        if byte == card.sign {
+          reasons.push_unique(model_reason(round.ending, index, column, card))
+        }
+      }
+
+      for reason in reasons {
+        why = if reasons.size > 1 { reason.replace("the pieces", "some pieces") } else { reason }
+        rows.add("    {Char(card.sign)} {card.name} in the {round.dealt.organ.name}: {why}\n")
+      }
+    }
+
+    expect rows.contains(card.name) == drawing.has(card.sign)
+  }
+
+  rows
+}
+
+test "in random games, each uncut link is marked and gets a true reason" {
+  var rng = random.new(1), lines_seen = Set<Text>()
+  for _ in 0..2000 {
+    var game = Game.new(rng.between(3, 5), Sandwich.all[rng.below(3)]), rounds = List<ModelRound>()
+    while not game.is_over() {
+      dealt = copy game.station()
+      play_at_random(edit game, edit rng)
+      rounds.push(ModelRound { dealt, ending: game })
+      game.pass()
+    }
+
+    var expected = ""
+    for index, chain in game.chains {
+      drawing = chain.drawing()
+      if drawing.bytes.all(byte => byte is '.' | ' ') { continue }
+      expected.add("  {index + 1} {chain.name}".pad_end(13) + "{drawing}\n")
+      expected.add(model_misses(drawing, index, rounds))
+    }
+
+    report = page(game)
+    shown = report.cut_text("Passed out, with ^ under each missed cut:\n").1 else ""
+    expect shown.cut_text("\n\n").0 == expected.trim_end()
+    for line in expected.lines() { lines_seen.add(line) }
+  }
+
+  for reason in ["needs pH", "bile", "the pieces", "some pieces", "spent", "ran out", "ready"] {
+    expect lines_seen.any(line => line.contains(reason))
+  }
 }
