@@ -29,6 +29,11 @@ pub fn route(team_size: TeamSize) -> List<Station> {
   claim result.size == team_size
   claim result[0].organ == :mouth and result[1].organ == :stomach
 
+  // So the report has an organ to name for each kind of missed cut.
+  claim every card: Enzyme {
+    any dealt in result { dealt.cards.has(card) }
+  }
+
   mouth: List<Enzyme> = [:amylase, :amylase]
   stomach: List<Enzyme> = [:pepsin, :pepsin]
   match team_size {

@@ -45,6 +45,13 @@ pub type Game {
       place != if @position < @route.size { Place.passed_out } else { Place.inside }
     }
   }
+  // A link that's uncut now was there at the end of every round.
+  claim every round in @past {
+    round.chains.size == @chains.size and every index, chain in @chains {
+      round.chains[index].links.size == chain.links.size
+        and every at, link in chain.links { link is none or round.chains[index].links[at] == link }
+    }
+  }
   claim every method { same_letters((old self).chains, @chains) }
   claim every method { @swallowed() == (old self).swallowed() }
   claim every method { @route.size == (old self).route.size }

@@ -80,6 +80,14 @@ pub spec fn has_prepared(was: Game, now: Game, preparation: Preparation) -> Bool
     and now.prepared.has_bile == (was.prepared.has_bile or preparation is :bile)
 }
 
+// The round is added to those kept for the report, with its own conditions and the links it left.
+spec fn has_recorded(was: Game, now: Game) -> Bool {
+  now.past.last() is some(round)
+    and now.past == was.past + [round]
+    and round.conditions == was.conditions
+    and every index, before in was.chains { round.chains.get(index)?.links == before.links }
+}
+
 // The food has moved one organ along, into the conditions that were prepared, and those carry on
 // down. Nothing is spent or cut, and an organ that absorbs has taken just the free letters.
 pub spec fn has_passed(was: Game, now: Game) -> Bool {
@@ -88,6 +96,7 @@ pub spec fn has_passed(was: Game, now: Game) -> Bool {
     and now.conditions == was.prepared
     and now.prepared == was.prepared
     and now.route == was.route
+    and has_recorded(was, now)
     and game.same_letters(was.chains, now.chains)
     and every index, before in was.chains {
       now.chains[index].name == before.name
