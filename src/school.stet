@@ -52,6 +52,11 @@ pub fn School.arrive(edit self) -> ClientId {
 pub fn School.depart(edit self, edit tx: Tx, id: ClientId) {
   @leave_table(edit tx, id)
   @clients.remove(id)
+
+  // This isn't in `leave_table`, since a table is empty for a moment as its lone teacher resumes.
+  while @deserted.size() > max_deserted and @deserted.pop_front() is some(oldest) {
+    @rooms.remove(oldest)
+  }
 }
 
 pub fn School.is_at_table(self, id: ClientId) -> Bool { @clients.at(id).membership is not none }
@@ -160,9 +165,6 @@ fn School.leave_table(edit self, edit tx: Tx, id: ClientId) {
   @rooms.at_to_edit(code).leave(person)
   @tell_table(edit tx, code, "{person.title()} has left.\n")
   if @rooms.at(code).present.is_empty() { @deserted.push_back(code) }
-  if @deserted.size() > max_deserted and @deserted.pop_front() is some(oldest) {
-    @rooms.remove(oldest)
-  }
 }
 
 fn School.tell(edit self, edit tx: Tx, id: ClientId, text: Str) {

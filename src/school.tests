@@ -20,6 +20,23 @@ test "only deserted tables are closed, the oldest first" {
   expect school.rooms.size() == max_deserted + 1 and school.clients.size() == 1
 }
 
+test "a lone teacher's resuming doesn't close someone else's table" {
+  var school = School {}, tx = Tx.for_test()
+  oldest = school.open_and_desert(edit tx)
+  for _ in 1..max_deserted { _ = school.open_and_desert(edit tx) }
+  (old_laptop, new_laptop) = (school.arrive(), school.arrive())
+  school.run(edit tx, old_laptop, :open)
+  opened = school.take_outbox(old_laptop).text
+  resume = command.parse(opened.lines()[2]) else panic("no key")
+  school.run(edit tx, new_laptop, resume)
+  school.depart(edit tx, old_laptop)
+  expect school.rooms.has(oldest)
+
+  school.run(edit tx, new_laptop, :quit)
+  school.depart(edit tx, new_laptop)
+  expect not school.rooms.has(oldest) and school.rooms.size() == max_deserted
+}
+
 test "a client that stops reading is dropped, and the others carry on" {
   var school = School {}, tx = Tx.for_test()
   code = school.open_and_desert(edit tx)
