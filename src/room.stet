@@ -61,6 +61,12 @@ fn Room.students(self) -> List<Name> {
 }
 
 pub fn Room.enter(edit self, person: Person, id: ClientId) {
+  // Nobody takes the place of someone who's still here.
+  claim if (old @present).has(person) { fails }
+  claim every each: Person {
+    @present.get(each) == if succeeds and each == person { id } else { (old @present).get(each) }
+  }
+
   if @present.has(person) { fail refusal("Someone here has that name. Choose another.") }
   if person is :student(_) and @students().size >= max_students {
     fail refusal("That table is full.")
@@ -69,7 +75,13 @@ pub fn Room.enter(edit self, person: Person, id: ClientId) {
   @present[person] = id
 }
 
-pub fn Room.leave(edit self, person: Person) { @present.retain((each, _) => each != person) }
+pub fn Room.leave(edit self, person: Person) {
+  claim every each: Person {
+    @present.get(each) == if each == person { none } else { (old @present).get(each) }
+  }
+
+  @present.retain((each, _) => each != person)
+}
 
 // Who may give each command, and when.
 spec fn Room.allows(self, person: Person, command: TableCommand) -> Bool {

@@ -75,6 +75,22 @@ fn Line.to_command(self, code: Str, key: Str) -> Command {
   }
 }
 
+// Returns any refusal, and what each client is told. One whose connection ends gets a new one.
+fn School.step(edit self, edit ids: List<ClientId>, sender: Sender, typed: Command) -> List<Text> {
+  var tx = Tx.for_test(), heard = List<Text>()
+  @run(edit tx, ids[Int(sender)], typed) catch refused { heard.push(refused.reason) }
+  for edit id in ids {
+    outbox = @take_outbox(id)
+    heard.push(outbox.text)
+    if outbox.is_last {
+      @depart(edit tx, id)
+      id = @arrive()
+    }
+  }
+
+  heard
+}
+
 const first_steps: List<(Sender, Line)> = [
   (:ann, :join(:ann)),
   (:ben, :join(:ben)),
@@ -98,18 +114,7 @@ fn transcript(key_byte: u8, steps: [(Sender, Line)]) -> List<Text> {
   expect heard[0].contains("resume bbbbb KEY\n")
 
   for (sender, line) in steps {
-    school.run(edit tx, ids[Int(sender)], line.to_command("bbbbb", codec.hex(key))) catch refused {
-      heard.push(refused.reason)
-    }
-
-    for edit id in ids {
-      outbox = school.take_outbox(id)
-      heard.push(outbox.text)
-      if outbox.is_last {
-        school.depart(edit tx, id)
-        id = school.arrive()
-      }
-    }
+    heard.append(school.step(edit ids, sender, line.to_command("bbbbb", codec.hex(key))))
   }
 
   heard
@@ -119,5 +124,26 @@ test "nothing but the reply to `open` depends on the teacher's key" (steps: List
   for size in 0..=first_steps.size {
     all = first_steps[..size] + steps
     expect transcript(0xaa, all) == transcript(0x13, all)
+  }
+}
+
+test "tables and connections always agree on who is where" (steps: List<(Sender, Line, Bool)>) {
+  var school = School {}, tx = Tx.for_test()
+  codes = [school.open_and_desert(edit tx), school.open_and_desert(edit tx)]
+  for code in codes { school.rooms.put(code, Room.new("key")) }
+  var ids = Sender.all.map(_ => school.arrive())
+  for (sender, line, is_first) in steps {
+    _ = school.step(edit ids, sender, line.to_command(codes[if is_first { 0 } else { 1 }], "key"))
+    for code in codes {
+      members = ids.filter_map(id => {
+        own = try school.clients.at(id).membership
+        if own.code == code { (own.person, id) } else { none }
+      })
+
+      present = school.rooms.at(code).present
+      expect present == Map.of_pairs(members) and present.size == members.size
+    }
+
+    expect school.deserted.size() == codes.count(code => school.rooms.at(code).present.is_empty())
   }
 }
