@@ -101,3 +101,29 @@ expect parse("JOIN BCDFG Ann2") == :join("bcdfg", "ann2")
 expect parse("join bcdfg {each("a b", "a\u{1b}[2J", "abcdefghijklmnopq")}") fails Refusal { .. }
 expect parse("base 3") == :at_table(:move(:prepare(:base(3))))
 expect parse("acid {each("", "0", "4", "-1", "1 1", "99999999999999999999")}") fails Refusal { .. }
+
+expect parse(
+  each("start ham", "hurry", "hurry liver", "play spit 1", "play amylase", "resume a")
+) fails Refusal { .. }
+
+// The claims on a table start from the command, so they can't see a word that's misread.
+test "every card, dose, organ and sandwich is read as itself" {
+  for card in Enzyme.all {
+    for target in ["2", "egg"] {
+      expect parse("play {card.name} {target}") == :at_table(:move(:play(card, target)))
+    }
+  }
+
+  for dose in 1..=3 {
+    expect parse("acid {dose}") == :at_table(:move(:prepare(:acid(dose))))
+    expect parse("base {dose}") == :at_table(:move(:prepare(:base(dose))))
+  }
+
+  for organ in Organ.all {
+    expect parse("hurry {organ.name}") == :at_table(:hurry(organ))
+  }
+
+  for lunch in Sandwich.all {
+    expect parse("start {lunch.name}") == :at_table(:start(lunch))
+  }
+}

@@ -106,6 +106,20 @@ test "the table is told what each move did" {
   expect room.hear("ben", "play pepsin 2").contains("Wasted: it needs pH 1-3, not 4.")
 }
 
+test "an illegal move is refused by the rule that it breaks" {
+  var room = room_at_lunch()
+  expect room.hear("ann", "base 3") == "! The pH has to stay from 1 to 9."
+  expect room.hear("ann", "bile") == "! Bile only flows into the intestine."
+  for _ in 0..4 { _ = room.hear("ann", "acid 1") }
+  expect room.hear("ann", "acid 1") == "! You have no moves left. Type `pass`."
+  expect room.hear("ann", "look").ends_with("ann, your turn: pass\n")
+  _ = room.hear("ann", "pass")
+  _ = room.hear("ben", "bile")
+  expect room.hear("ben", "bile") == "! The next organ already has bile."
+  _ = room.hear("ben", "pass")
+  expect room.hear("cat", "acid 1") == "! You're the last organ, so there's nothing to prepare."
+}
+
 test "after a game the teacher can seat a new team and serve again" {
   var room = room_at_lunch()
   for organ in ["mouth", "stomach", "intestine"] { _ = room.hear("teacher", "hurry {organ}") }
