@@ -14,6 +14,10 @@
 4. Only a letter that has been cut free is absorbed, and only in the intestine.
 5. Nobody else spends my cards or my moves, and only I or the teacher can end my turn.
 6. A team that plays well can absorb all of any sandwich on the menu.
+7. A round only ends by `pass` or `hurry`.
+8. A legal move is accepted and made as it was typed, and the whole table is told of it.
+9. Only the teacher ever sees a table's key.
+10. The report marks each uncut link, and gives it a reason that's true.
 
 ## Other rules
 - Four students are the mouth, stomach, duodenum and jejunum. A fifth is the ileum. With three, one

@@ -69,21 +69,48 @@ S is starch, P is protein and F is fat. The signs between the letters are links.
 
 ## What's proved
 
-- A card cuts exactly the links that its row in the table allows: its own kind, in the chosen chain,
-  at a pH that it tolerates. Nothing else cuts a link. Playing it costs that card and one move.
+The proofs start once a line has been read as a command, and stop where a reply is handed over for
+sending.
+
+- A card cuts exactly the links that its row in the table allows: its own kind, at a pH that it
+  tolerates. Nothing else cuts a link. The card and the chain are the ones in the command. Playing
+  it costs that card and one move, and leaves alone what's prepared for the next organ.
+- `acid N` and `base N` shift the next organ's pH by N, and `bile` gives it bile. Each costs one
+  move and no card. The mouth is at pH 7, and neither it nor the stomach ever has bile.
 - No letter appears, vanishes or changes its food. The counts of those inside, absorbed and passed
   out add up to those swallowed, and none is inside once the game is over.
-- While a sandwich is inside, no command moves it back or makes it skip an organ.
+- Only `pass` and `hurry` move the food, and just one organ onward. `seat` leaves the game as it is,
+  and `start` serves the sandwich that was asked for, only when none is inside.
 - Only a letter with no links left is absorbed, and never by the mouth or the stomach.
 - Only the student seated at the organ with the food can spend cards or moves, and only that
   organ's. Only that student or the teacher can end the round, and only the teacher changes seats.
+- A table refuses a command just when it's illegal, so never a legal move, and a refusal changes
+  nothing there.
+- A command goes to its sender's own table, in the sender's own name. The reply to a move, `pass`,
+  `hurry`, `seat` or `start` is handed over for everyone at that table. What it says is only tested.
+- Someone only becomes a table's teacher by opening it or by giving its key.
+- A table's greetings, replies and refusals are the same whatever its key is. `open` and `resume`
+  handle the key outside the table, and that they show it to nobody else is only tested.
+- Every team is dealt every kind of card. For each uncut link, the reasons worked out for an organ
+  include one that was true of that link when the organ's round ended, and each reason is true of
+  some uncut link. Putting them on the page is only tested.
 
 ## What's only tested
 
-- That the numbers in the table are the ones above, and how `acid`, `base` and `bile` change the
-  conditions. Random games are compared with a separate model.
+- That the numbers in the table are the ones above. Random games are compared with a separate model.
 - That a team of each size can absorb all of each sandwich.
-- Reading commands, and all that's shown, including the report's reasons.
-- Which connection is which person at which table, the teacher's key, and coming back after being
-  cut off.
+- That the report marks each uncut link, and words its reasons for each organ that was dealt the
+  card. The reports of 2,000 random games are compared with a separate model.
+- Reading commands, and the wording of all else that's shown, including why a card was wasted.
+- That news arrives on each connection at its table and no other, and that only the sender gets an
+  answer or a refusal.
+- That only the reply to `open` shows the key. Generated sessions are run with two different keys,
+  and all that anyone is told is compared. Timing isn't checked.
+- That connections and tables agree on who is where, coming back after being cut off, and closing
+  deserted tables.
 - Clients that act at once, stop reading or send huge lines, and fifty games at a time.
+
+## What's checked as it runs
+
+It isn't proved that a command never panics. Indexes, ranges and the lookups of clients and tables
+are checked at run time, and a panic ends that one connection and undoes its command.
