@@ -88,7 +88,8 @@ sending.
   nothing there.
 - A command goes to its sender's own table, in the sender's own name. The reply to a move, `pass`,
   `hurry`, `seat` or `start` is handed over for everyone at that table. What it says is only tested.
-- Someone only becomes a table's teacher by opening it or by giving its key.
+- Someone is only let in as a table's teacher by opening it or by giving its key. That a connection
+  then stays the person it came in as is only tested.
 - A table's greetings, replies and refusals are the same whatever its key is. `open` and `resume`
   handle the key outside the table, and that they show it to nobody else is only tested.
 - Every team is dealt every kind of card. For each uncut link, the reasons worked out for an organ

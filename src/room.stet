@@ -149,7 +149,8 @@ pub fn Room.run(edit self, person: Person, command: TableCommand) -> Reply {
     }
   }
 
-  // Between games, only `start` changes anything, and it serves the sandwich that was asked for.
+  // With no food inside, only `start` changes the game, and it serves the sandwich that's asked
+  // for.
   claim if succeeds and not (old self).is_playing() {
     if command is :start(sandwich) {
       @game is some(now) and rules.is_fresh(now, @seats.size, sandwich)

@@ -76,6 +76,13 @@ pub fn School.run(edit self, edit tx: Tx, id: ClientId, command: Command) {
       and command == :at_table(given)
   }
 
+  // It's given it just once, and only the table can refuse it.
+  claim if command is :at_table(_) and (old @clients).get(id)?.membership is not none {
+    Room.run.calls.size == 1
+  }
+
+  claim if fails { Room.run never returned _ }
+
   // Its reply is passed on whole, to those that it's meant for.
   claim after Room.run returned :to_sender(answer) { School.tell(id: id, text: answer) called }
   claim after Room.run returned :to_everyone(news) {
@@ -83,7 +90,7 @@ pub fn School.run(edit self, edit tx: Tx, id: ClientId, command: Command) {
       and School.tell_table(code: own.code, text: news) called
   }
 
-  // Someone only becomes a teacher by opening a table, or with that table's own key.
+  // Someone is only let in as a teacher by opening a table, or with that table's own key.
   claim before School.enter(_, _, entrant, table, role) {
     entrant == id and match command {
       :open => role == :teacher and not (old @rooms).has(table)
@@ -96,6 +103,7 @@ pub fn School.run(edit self, edit tx: Tx, id: ClientId, command: Command) {
     }
   }
 
+  claim never uses Room.enter except [School.enter]
   claim never uses Room.is_teacher_key except [School.resume]
 
   match command {
@@ -150,6 +158,8 @@ fn School.require_no_table(self, id: ClientId) {
 }
 
 fn School.enter(edit self, edit tx: Tx, id: ClientId, code: Str, person: Person) {
+  claim before Room.enter(_, role, entrant) { role == person and entrant == id }
+
   @require_no_table(id)
   edit room = @rooms.get_to_edit(code) else fail refusal("No table has that code.")
   if room.present.is_empty() { @deserted.retain(each => each != code) }
