@@ -264,3 +264,16 @@ test "a game survives everyone being cut off" with scenarios {
     expect send("ben", "join {code} ben").contains("ben, your turn")
   })
 }
+
+// Has the teacher seat the team again and again, which sends the whole table about 10 KB.
+fn send_much_news() {
+  expect send("teacher", "seat ann ben cat\n".repeat(20)).count("The team:\n") == 20
+}
+
+test "watchers who stop reading don't get the teacher cut off" with scenarios {
+  with_server(() => {
+    code = open_table("teacher", ["ann", "ben", "cat"])
+    for n in 0..57 { _ = send("watcher{n}", "join {code} watcher{n}") }
+    for _ in 0..20 { send_much_news() }
+  })
+}
