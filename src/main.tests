@@ -277,3 +277,33 @@ test "watchers who stop reading don't get the teacher cut off" with scenarios {
     for _ in 0..20 { send_much_news() }
   })
 }
+
+// The rounds take the watchers through every backlog that they can have, up to their being dropped.
+test "however many fall behind, and however far, the others can do all that they could"
+    with scenarios {
+  set_time_limit(120s)
+  with_server(() => {
+    (code, key) = open_with_key("teacher")
+    for name in ["ann", "ben", "cat"] { _ = send(name, "join {code} {name}") }
+    for n in 0..each(1, 20, 56) { _ = send("watcher{n}", "join {code} watcher{n}") }
+    for _ in 0..16 {
+      send_much_news()
+      for name in ["ann", "ben", "cat"] { expect receive(name).count("The team:\n") == 20 }
+      expect send("teacher", "start").contains("ann, your turn")
+      expect send("ann", "acid 1\npass").contains("ben, your turn")
+
+      expect send("dan", "join {code} dan\nquit").ends_with("Goodbye.\n")
+      close("dan")
+      close("ben")
+      expect receive("cat").ends_with("dan is here.\ndan has left.\nben has left.\n")
+      expect send("ben", "join {code} ben\npass").contains("cat, your turn")
+
+      close("teacher")
+      expect send("teacher", "resume {code} {key}\nhurry intestine").contains("=== After lunch ===")
+    }
+
+    wait(2m)
+    _ = receive("ann")
+    expect not send("ann", "who").contains("Watching")
+  })
+}
