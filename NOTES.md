@@ -18,6 +18,7 @@
 8. A legal move is accepted and made as it was typed, and the whole table is told of it.
 9. Only the teacher ever sees a table's key.
 10. The report marks each uncut link, and gives it a reason that's true.
+11. Clients that fall behind never hold up or cut off anyone else.
 
 ## Other rules
 - Four students are the mouth, stomach, duodenum and jejunum. A fifth is the ileum. With three, one

@@ -14,12 +14,13 @@ const max_line_size = 256
 // some other protocol.
 const max_mistakes = 5
 
+// A connection has no memory limit of its own. Its command copies the outboxes of its whole table,
+// so a limit would end it for other people's backlogs. Lines, outboxes and tables are all bounded.
 pub const options: listener.Options = listener.Options {
   shutdown_timeout: 4s,
   idle_timeout: 15m,
   files_per_connection: 0,
   memory_per_connection: 128 << 10,  // About 40 KB as measured, and an outbox that may fill.
-  limits: tasks.Limits { cpu: :per_slice(10s), memory: 1 << 20 },
 }
 
 // Lines end in CR LF, which telnet needs and other clients don't mind.
