@@ -128,3 +128,12 @@ test "after a game the teacher can seat a new team and serve again" {
   expect room.hear("ann", "look").contains("0 inside, 0 absorbed, 15 passed out")
   expect room.hear("teacher", "start tuna").contains("[MOUTH] > stomach > duodenum > jejunum")
 }
+
+test "a player who is cut off from a full table can come back, though a latecomer tried first" {
+  var room = room_at_lunch()
+  for n in 7..=60 { room.enter(:student("s{n}"), ClientId(n)) }
+  room.leave(:student("ann"))
+  room.enter(:student("late"), ClientId(61)) catch _ {}
+  room.enter(:student("ann"), ClientId(62))
+  expect room.hear("ann", "pass").contains("ben, your turn")
+}
