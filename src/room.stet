@@ -63,6 +63,13 @@ fn Room.students(self) -> List<Name> {
 pub fn Room.enter(edit self, person: Person, id: ClientId) {
   // Nobody takes the place of someone who's still here.
   claim if (old @present).has(person) { fails }
+
+  // The teacher and those with seats can always come back, and nobody else is turned away while
+  // there's room both for them and for the whole team.
+  claim if fails and not (old @present).has(person) {
+    person is :student(name) and not @seats.has(name) and @students().size + @seats.size >= 60
+  }
+
   claim every each: Person {
     @present.get(each) == if succeeds and each == person { id } else { (old @present).get(each) }
   }
