@@ -19,6 +19,7 @@
 9. Only the teacher ever sees a table's key.
 10. The report marks each uncut link, and gives it a reason that's true.
 11. Clients that fall behind never hold up or cut off anyone else.
+12. A table is never too full for its teacher, or for a student who has a seat.
 
 ## Other rules
 - Four students are the mouth, stomach, duodenum and jejunum. A fifth is the ileum. With three, one
@@ -32,7 +33,7 @@
   organ's round ended. So a spare card "was ready, but wasn't played" even if another was played too
   early. Links of one kind in one chain share a line if they share the reason.
 - Case doesn't matter. A name is 1 to 16 letters (a-z) or digits, and is shown in lower case.
-- A table holds 60 students. Those without a seat watch.
+- A table holds 60 students, counting those who have a seat but are away. Those without a seat watch.
 - A student who is cut off keeps their seat, and whoever next joins under that name has it. While
   the server still sees the old connection the name is taken, so the student joins under another
   and the teacher seats that.

@@ -60,6 +60,8 @@ fn Room.students(self) -> List<Name> {
   @present.filter_map((person, _) => if person is :student(name) { name } else { none })
 }
 
+fn Room.watchers(self) -> List<Name> { @students().filter(name => not @seats.has(name)) }
+
 pub fn Room.enter(edit self, person: Person, id: ClientId) {
   // Nobody takes the place of someone who's still here.
   claim if (old @present).has(person) { fails }
@@ -75,7 +77,10 @@ pub fn Room.enter(edit self, person: Person, id: ClientId) {
   }
 
   if @present.has(person) { fail refusal("Someone here has that name. Choose another.") }
-  if person is :student(_) and @students().size >= max_students {
+
+  // A seat holds its student's place, whether they're here or away.
+  is_full = @seats.size + @watchers().size >= max_students
+  if is_full and person is :student(name) and not @seats.has(name) {
     fail refusal("That table is full.")
   }
 
@@ -287,7 +292,7 @@ fn Room.roll_call(self) -> Text {
     page.add("The {organ.name} is {name}{away}.\n")
   }
 
-  watchers = @students().filter(name => not @seats.has(name))
+  watchers = @watchers()
   if not watchers.is_empty() { page.add("Watching: {watchers.join(", ")}\n") }
   page
 }

@@ -137,3 +137,15 @@ test "a player who is cut off from a full table can come back, though a latecome
   room.enter(:student("ann"), ClientId(62))
   expect room.hear("ann", "pass").contains("ben, your turn")
 }
+
+test "a full table keeps a place for each player who's away, until their seat is given up" {
+  var room = room_at_lunch()
+  for n in 7..=59 { room.enter(:student("s{n}"), ClientId(n)) }
+  room.leave(:student("ann"))
+  room.enter(:student("s60"), ClientId(60))
+  expect room.enter(:student("late"), ClientId(61)) fails Refusal { reason: "That table is full." }
+
+  _ = room.hear("teacher", "seat fay ben cat")
+  room.enter(:student("late"), ClientId(61))
+  expect room.enter(:student("ann"), ClientId(62)) fails Refusal { reason: "That table is full." }
+}
