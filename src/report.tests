@@ -63,6 +63,15 @@ test "a pair and a longer piece of one chain each get their own reason" {
     """)
 }
 
+test "a card that was played before its pairs were ready isn't said to be unplayed" {
+  report = report_after(3, :cheese, ["pass", "pass", "maltase 1, amylase 1, pass"])
+  expect report.contains("""
+      1 bread    S=S S=S S=S
+                  ^   ^   ^
+        = maltase in the intestine: it was played too early, and not tried again
+    """)
+}
+
 test "a perfect game has no missed cuts" {
   report = report_after(3, :cheese, [
     "amylase 1, acid 3, acid 1, pass",
