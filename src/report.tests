@@ -81,8 +81,10 @@ test "a perfect game has no missed cuts" {
   expect report.contains("Not a crumb wasted!") and not report.contains("^")
 }
 
-// Spends some or all of a round's moves, leaning the way that a good team would.
-fn play_at_random(edit game: Game, edit rng: random.Rng) {
+// Spends some or all of a round's moves, leaning the way that a good team would. Returns the steps
+// that were allowed.
+fn play_at_random(edit game: Game, edit rng: random.Rng) -> List<Text> {
+  var taken = List<Text>()
   for _ in 0..rng.below(12) {
     dose = rng.between(1, 3)
     step = if rng.chance(0.4) and rng.choice(game.station().cards) is some(card) {
@@ -94,8 +96,11 @@ fn play_at_random(edit game: Game, edit rng: random.Rng) {
       if rng.chance(0.9) == (game.position == 1) { "base {dose}" } else { "acid {dose}" }
     }
 
-    follow(edit game, step) catch _ {}  // An illegal move costs nothing.
+    follow(edit game, step) catch _ { continue }  // An illegal move costs nothing.
+    taken.push(step)
   }
+
+  taken
 }
 
 // The cards, as README.md gives them.
@@ -108,9 +113,13 @@ table ModelCard | sign: u8 | lowest: Int | highest: Int {
   lipase        | '~'      | 7           | 9
 }
 
-// Why the sign in this column of a chain's drawing was left. `ending` is the game just before an
-// organ passed, so this doesn't rely on what the game keeps for the report.
-fn model_reason(ending: Game, index: Size, column: Size, card: ModelCard) -> Text {
+// `steps` are what the organ did, and `ending` is the game just before it passed, so the model
+// doesn't rely on what the game keeps for the report.
+data ModelRound { dealt: body.Station, steps: List<Text>, ending: Game }
+
+// Why the sign in this column of a chain's drawing was left.
+fn model_reason(round: ModelRound, index: Size, column: Size, card: ModelCard) -> Text {
+  ending = round.ending
   ph = ending.conditions.ph
   if ph < card.lowest or ph > card.highest {
     return "it needs pH {card.lowest}-{card.highest}, not {ph}"
@@ -129,10 +138,13 @@ fn model_reason(ending: Game, index: Size, column: Size, card: ModelCard) -> Tex
     return "the cards were already spent"
   }
 
-  if ending.station().moves == 0 { "the moves ran out" } else { "it was ready, but wasn't played" }
-}
+  if ending.station().moves == 0 { return "the moves ran out" }
+  if round.steps.has("{card.name} {index + 1}") {
+    return "it was played too early, and not tried again"
+  }
 
-data ModelRound { dealt: body.Station, ending: Game }
+  "it was ready, but wasn't played"
+}
 
 // A mark under each sign of a chain's last drawing, and each reason that an organ had to leave one.
 fn model_misses(drawing: Str, index: Size, rounds: [ModelRound]) -> Text {
@@ -144,7 +156,7 @@ fn model_misses(drawing: Str, index: Size, rounds: [ModelRound]) -> Text {
       var reasons = List<Text>()
       for column, byte in drawing.bytes {
         if byte == card.sign {
-          reasons.push_unique(model_reason(round.ending, index, column, card))
+          reasons.push_unique(model_reason(round, index, column, card))
         }
       }
 
@@ -166,8 +178,8 @@ test "in random games, each uncut link is marked and gets a true reason" {
     var game = Game.new(rng.between(3, 5), Sandwich.all[rng.below(3)]), rounds = List<ModelRound>()
     while not game.is_over() {
       dealt = copy game.station()
-      play_at_random(edit game, edit rng)
-      rounds.push(ModelRound { dealt, ending: game })
+      steps = play_at_random(edit game, edit rng)
+      rounds.push(ModelRound { dealt, steps, ending: game })
       game.pass()
     }
 
@@ -185,7 +197,9 @@ test "in random games, each uncut link is marked and gets a true reason" {
     for line in expected.lines() { lines_seen.add(line) }
   }
 
-  for reason in ["needs pH", "bile", "the pieces", "some pieces", "spent", "ran out", "ready"] {
+  for reason in [
+    "needs pH", "bile", "the pieces", "some pieces", "spent", "ran out", "ready", "too early",
+  ] {
     expect lines_seen.any(line => line.contains(reason))
   }
 }
