@@ -30,8 +30,9 @@
 - `start` alone serves the cheese sandwich.
 - The report names organs, and not students.
 - A missed cut gets a reason from each organ that was dealt its card, as things stood when that
-  organ's round ended. So a spare card "was ready, but wasn't played" even if another was played too
-  early. Links of one kind in one chain share a line if they share the reason.
+  organ's round ended. If a card and a move were left, the report says whether such a card had been
+  played on that chain too early. Links of one kind in one chain share a line if they share the
+  reason.
 - Case doesn't matter. A name is 1 to 16 letters (a-z) or digits, and is shown in lower case.
 - A table holds 60 students, counting those who have a seat but are away. Those without a seat watch.
 - A student who is cut off keeps their seat, and whoever next joins under that name has it. While

@@ -26,6 +26,9 @@ pub type IllegalMove =
 // How an organ left things, which is kept for the report.
 pub data Round { conditions: Conditions, chains: List<Chain> }
 
+// A card that the organ at `position` spent on a chain, which is kept for the report too.
+pub data Play { position: Size, card: Enzyme, target: Int }
+
 pub type Game {
   pub readonly route: List<Station>,  // Spent cards and moves are taken out of their stations.
   pub readonly position: Size = 0,  // The station with the food, or `route.size` once it has left.
@@ -33,6 +36,7 @@ pub type Game {
   pub readonly conditions: Conditions = saliva,
   pub readonly prepared: Conditions = saliva,  // The next organ's conditions, so far.
   pub readonly past: List<Round> = [],
+  pub readonly plays: List<Play> = [],
 }
   claim @past.size == @position <= @route.size
   claim 3 <= @route.size <= 5 and @route[0].organ == :mouth and @route[1].organ == :stomach
@@ -133,6 +137,7 @@ pub fn Game.play(edit self, card: Enzyme, target: Int) -> Obstacle? fails Illega
 
   @route[@position].moves -= 1
   @route[@position].cards.remove(held_at)
+  @plays.push(Play { position: @position, card, target })
   @chains[target].cut(card, @conditions)
 }
 

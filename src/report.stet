@@ -90,6 +90,7 @@ fn missed_chances(game: Game, index: Size, card: Enzyme) -> Text {
         :blocked(obstacle) => turn.obstacle_text(obstacle, card, game.past[position].conditions)
         :cards_spent => "the cards were already spent"
         :out_of_moves => "the moves ran out"
+        :played_early => "it was played too early, and not tried again"
         :not_played => "it was ready, but wasn't played"
       }
 

@@ -4,7 +4,7 @@ import ./body { TeamSize }
 import ./chain
 import ./command { Move }
 import ./enzyme { Enzyme }
-import ./game { Game, Preparation }
+import ./game { Game, Play, Preparation }
 import ./menu { Sandwich }
 
 // A whole sandwich is in the mouth, and nothing has been spent or prepared.
@@ -13,6 +13,7 @@ pub spec fn is_fresh(game: Game, team_size: TeamSize, sandwich: Sandwich) -> Boo
     and game.chains == sandwich.chains()
     and game.route == body.route(team_size)
     and game.prepared == game.conditions
+    and game.plays.is_empty()
 }
 
 pub spec fn may_play(game: Game, card: Enzyme, target: Int) -> Bool {
@@ -53,6 +54,7 @@ spec fn has_paid(was: Game, now: Game, cards: [Enzyme]) -> Bool {
 // The card has cut what it should in that one chain. What's prepared for the next organ stays.
 pub spec fn has_played(was: Game, now: Game, card: Enzyme, target: Int) -> Bool {
   has_paid(was, now, [card])
+    and now.plays == was.plays + [Play { position: was.position, card, target }]
     and now.prepared == was.prepared
     and now.chains.size == was.chains.size
     and every index, before in was.chains {
@@ -76,6 +78,7 @@ pub spec fn has_prepared(was: Game, now: Game, preparation: Preparation) -> Bool
 
   has_paid(was, now, [])
     and now.chains == was.chains
+    and now.plays == was.plays
     and now.prepared.ph == was.prepared.ph + shift
     and now.prepared.has_bile == (was.prepared.has_bile or preparation is :bile)
 }
@@ -96,6 +99,7 @@ pub spec fn has_passed(was: Game, now: Game) -> Bool {
     and now.conditions == was.prepared
     and now.prepared == was.prepared
     and now.route == was.route
+    and now.plays == was.plays
     and has_recorded(was, now)
     and game.same_letters(was.chains, now.chains)
     and every index, before in was.chains {
