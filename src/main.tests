@@ -307,3 +307,12 @@ test "however many fall behind, and however far, the others can do all that they
     expect not send("ann", "who").contains("Watching")
   })
 }
+
+test "a student who is partway through a very long line still hears the table" with scenarios {
+  with_server(() => {
+    _ = serve_lunch()
+    _ = write_bytes("ben", "x".repeat(300), 1s)
+    _ = send("ann", "pass")
+    expect receive("ben").contains("ben, your turn")
+  })
+}
