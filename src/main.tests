@@ -316,3 +316,23 @@ test "a student who is partway through a very long line still hears the table" w
     expect receive("ben").contains("ben, your turn")
   })
 }
+
+test "news and goodbyes arrive wherever a line pauses, and it's still read as one" with scenarios {
+  size = each(3, 256, 257, 300, 100_000)
+  line = "who".pad_start(size)
+  pause = min(each(1, 255, 256, 257, 258, 297, 99_997, 100_000), size)
+  with_server(() => {
+    (code, key) = open_with_key("old laptop")
+    _ = write_bytes("old laptop", line[..pause], 1s)
+    _ = send("ann", "join {code} ann")
+    expect receive("old laptop") == "ann is here.\n"
+
+    roll_call = "The teacher is here.\nWatching: ann\n"
+    reply = if size <= 256 { roll_call } else { "! That line is too long.\n" }
+    expect send("old laptop", "{line[pause..]}\r\nwho") == "{reply}{roll_call}"
+
+    _ = write_bytes("old laptop", line[..pause], 1s)
+    _ = send("new laptop", "resume {code} {key}")
+    expect write_bytes("old laptop", "", 1s).is_closed()
+  })
+}
