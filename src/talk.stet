@@ -38,7 +38,7 @@ fn depart(id: ClientId) {
 pub fn handle_connection(edit connection: listener.Connection) {
   visit = Visit { id: shared_state.change(Shared, (state, _) => state.arrive()) }
   send(edit connection, guide.welcome)
-  var mistakes = 0
+  var mistakes = 0, is_overlong = false
   loop {
     outbox = shared_state.change(Shared, (state, _) => state.take_outbox(visit.id))
     send(edit connection, outbox.text)
@@ -48,7 +48,7 @@ pub fn handle_connection(edit connection: listener.Connection) {
     is_at_table = shared_state.read(Shared, state => state.is_at_table(visit.id))
     if is_at_table { connection.idle_timeout = forever }
 
-    serve_line(edit connection, visit.id) catch Refusal(refusal) {
+    serve_line(edit connection, visit.id, edit is_overlong) catch Refusal(refusal) {
       send(edit connection, "! {refusal.reason}\n")
       if not is_at_table { mistakes += 1 }
       if mistakes == max_mistakes { return send(edit connection, "! Too many tries. Goodbye.\n") }
@@ -56,19 +56,24 @@ pub fn handle_connection(edit connection: listener.Connection) {
   }
 }
 
-// Carries out the next line, or returns early if there's something to send first.
-fn serve_line(edit connection: listener.Connection, id: ClientId) {
+// Carries out the next line, or returns early if there's something to send first. A line that's too
+// long is dropped as it arrives, with `is_overlong` set until it ends, since `skip_line` would hold
+// up the client's news for that long.
+fn serve_line(edit connection: listener.Connection, id: ClientId, edit is_overlong: Bool) {
   connection.mark_idle()  // A shutdown doesn't wait for a connection that is between requests.
-  line = connection.read_line_or(
+  received = connection.read_line_or(
     max_line_size,
     school.output_added(id),
     () => shared_state.read(Shared, state => state.has_output(id)),
   ) catch :too_long {
-    connection.skip_line()
-    fail command.refusal("That line is too long.")
+    connection.skip(connection.buffered().find_or_end('\n'))
+    is_overlong = true
+    return
   }
 
-  typed = command.parse((line else return).utf8_lossy()) else return
+  line = received else return
+  if replace(edit is_overlong, false) { fail command.refusal("That line is too long.") }
+  typed = command.parse(line.utf8_lossy()) else return
   shared_state.change(Shared, (state, tx) => state.run(edit tx, id, typed))
 }
 
