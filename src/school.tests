@@ -37,6 +37,18 @@ test "a lone teacher's resuming doesn't close someone else's table" {
   expect not school.rooms.has(oldest) and school.rooms.size() == max_deserted
 }
 
+test "a line from a teacher's dismissed connection doesn't put the new one out" {
+  var school = School {}, tx = Tx.for_test()
+  (old_laptop, new_laptop) = (school.arrive(), school.arrive())
+  school.run(edit tx, old_laptop, :open)
+  opened = school.take_outbox(old_laptop).text
+  resume = command.parse(opened.lines()[2]) else panic("no key")
+  school.run(edit tx, new_laptop, resume)
+  school.run(edit tx, old_laptop, resume)  // This was read before the goodbye could be sent.
+  expect school.take_outbox(old_laptop).is_last
+  expect school.is_at_table(new_laptop) and not school.take_outbox(new_laptop).is_last
+}
+
 test "a client that stops reading is dropped, and the others carry on" {
   var school = School {}, tx = Tx.for_test()
   code = school.open_and_desert(edit tx)
