@@ -103,6 +103,11 @@ pub fn School.run(edit self, edit tx: Tx, id: ClientId, command: Command) {
     }
   }
 
+  // Whatever a client sends once it has been sent away, nothing comes of it.
+  claim if (old @clients).get(id) is some(own) and own.outbox.is_last and own.membership is none {
+    identical(self, old self)
+  }
+
   claim never uses Room.enter except [School.enter]
   claim never uses Room.is_teacher_key except [School.resume]
 
