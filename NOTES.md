@@ -20,6 +20,7 @@
 10. The report marks each uncut link, and gives it a reason that's true.
 11. Clients that fall behind never hold up or cut off anyone else.
 12. A table is never too full for its teacher, or for a student who has a seat.
+13. A connection that `resume` or `quit` has ended can do nothing more.
 
 ## Other rules
 - Four students are the mouth, stomach, duodenum and jejunum. A fifth is the ileum. With three, one

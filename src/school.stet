@@ -111,6 +111,9 @@ pub fn School.run(edit self, edit tx: Tx, id: ClientId, command: Command) {
   claim never uses Room.enter except [School.enter]
   claim never uses Room.is_teacher_key except [School.resume]
 
+  // A line may have been read just as its client was dismissed.
+  if @clients.at(id).outbox.is_last and not @is_at_table(id) { return }
+
   match command {
     :help => @tell(edit tx, id, guide.help)
     :cards => @tell(edit tx, id, guide.cards())
