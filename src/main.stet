@@ -6,12 +6,17 @@ import cli
 import net
 import tasks
 import server/listener
-import ./school { Shared }
+import ./room { Room }
+import ./school { School, Shared }
 import ./talk
 
 data Options is cli.Cli {
   listen: net.Address,  // where players connect
 }
+
+// The claims on School.run say who may play at a table or come to one, so nothing may go around it.
+claim never uses Room.run except [School.run]
+claim never uses Room.enter except [School.run]
 
 // The exit code is 2 for a bad option, and 1 for any other failure.
 fn main() {
