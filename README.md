@@ -84,22 +84,25 @@ sending.
 - Only a letter with no links left is absorbed, and never by the mouth or the stomach.
 - Only the student seated at the organ with the food can spend cards or moves, and only that
   organ's. Only that student or the teacher can end the round, and only the teacher changes seats.
+  A student is known by name alone, so whoever joins under an absent player's name has that seat.
 - A table refuses a command just when it's illegal, so never a legal move, and a refusal changes
   nothing there.
 - A command goes to its sender's own table, in the sender's own name. The reply to a move, `pass`,
   `hurry`, `seat` or `start` is handed over for everyone at that table. What it says is only tested.
 - Someone is only let in as a table's teacher by opening it or by giving its key. That a connection
   then stays the person it came in as is only tested.
+- A table is never too full for its teacher, or for a student who has a seat.
 - A table's greetings, replies and refusals are the same whatever its key is. `open` and `resume`
   handle the key outside the table, and that they show it to nobody else is only tested.
 - Every team is dealt every kind of card. For each uncut link, the reasons worked out for an organ
   include one that was true of that link when the organ's round ended, and each reason is true of
-  some uncut link. Putting them on the page is only tested.
+  some uncut link. A card that was played on a chain is never called unplayed there. Putting the
+  reasons on the page is only tested.
 
 ## What's only tested
 
 - That the numbers in the table are the ones above. Random games are compared with a separate model.
-- That a team of each size can absorb all of each sandwich.
+- What's in each sandwich, and that a team of each size can absorb all of it.
 - That the report marks each uncut link, and words its reasons for each organ that was dealt the
   card. The reports of 2,000 random games are compared with a separate model.
 - Reading commands, and the wording of all else that's shown, including why a card was wasted.
@@ -107,9 +110,10 @@ sending.
   answer or a refusal.
 - That only the reply to `open` shows the key. Generated sessions are run with two different keys,
   and all that anyone is told is compared. Timing isn't checked.
-- That connections and tables agree on who is where, coming back after being cut off, and closing
-  deserted tables.
-- Clients that act at once, stop reading or send huge lines, and fifty games at a time.
+- That connections and tables agree on who is where, coming back after being cut off, the limit of
+  sixty students, and closing deserted tables.
+- Clients that act at once, send huge lines or pause within one, a table full of watchers who stop
+  reading, and fifty games at a time.
 
 ## What's checked as it runs
 
