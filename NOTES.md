@@ -1,22 +1,8 @@
 # Notes
 
 ## Open questions
-- Should a card that can't work be refused, or wasted? SPEC.md only says that it doesn't cut. It's
-  wasted, and the table is told why, since that's the lesson.
-- How does the server know a teacher? SPEC.md has no accounts, so whoever opens a table is its
-  teacher, and has no say over any other table.
-- Should games outlive the server? A game takes minutes, so nothing is saved.
-- Should a seat be safe while its student is cut off? Anyone with the table's code can join under
-  that name and spend their cards, so rule 5 only protects a name. The alternative is a key for each
-  student, or having the teacher seat them again.
-- Should codes be harder to guess? Reconnecting gets around the limit of five tries, and a script on
-  the server's own machine tries about 50,000 of the 2.5 million codes a second. The alternatives
-  are a longer code to read out, or a limit for each address, which a whole class may share.
-- Should the teacher be able to put someone out, or lock a table? Anyone with the code can take its
-  sixty places, or fill the screens by coming and going. The only remedy is to open another table.
-- Should there be a limit on what one machine can open? A script that opens and leaves 1,000 tables
-  takes under a second, and closes every game whose players are all cut off just then. One that
-  stays at its tables can fill the server. A limit would also bind a class behind one address.
+- May a seated student `watch` their own team? The ticket only refuses another team. It's allowed,
+  and answers as anyone's `watch` does. The alternative is to refuse every `watch` from a seat.
 
 ## Rules that always hold
 1. An enzyme cuts only its own kind of link, and only at an acidity it tolerates.
@@ -26,14 +12,22 @@
 5. Nobody else spends my cards or my moves, and only I or the teacher can end my turn.
 6. A team that plays well can absorb all of any sandwich on the menu.
 7. A round only ends by `pass` or `hurry`.
-8. A legal move is accepted and made as it was typed, and the whole table is told of it.
+8. A legal move is accepted and made as it was typed, and all who follow its team are told of it.
 9. Only the teacher ever sees a table's key.
 10. The report marks each uncut link, and gives it a reason that's true.
 11. Clients that fall behind never get anyone else cut off.
 12. A table is never too full for its teacher, or for a student who has a seat.
 13. A connection that `resume` or `quit` has ended can do nothing more.
+14. No student ever has two seats, and nothing done in one team changes another team's game.
+15. The teacher is sent every move of the team that they follow, and none of any other.
+16. The numbers in `class` and `tally` agree with the teams' own reports.
 
 ## Other rules
+- A card that can't work is wasted, not refused, and its team is told why.
+- Whoever opens a table is its teacher, and has no say over any other table.
+- Nothing is saved, so games end with the server.
+- A code is five letters. Nothing limits the guesses, connections or tables of one machine, and the
+  teacher can't put someone out or lock a table.
 - Four students are the mouth, stomach, duodenum and jejunum. A fifth is the ileum. With three, one
   is the whole small intestine.
 - An illegal move costs nothing: a card that isn't held, a chain that doesn't exist, a pH outside 1
@@ -46,11 +40,32 @@
   played on that chain too early. Links of one kind in one chain share a line if they share the
   reason.
 - Case doesn't matter. A name is 1 to 16 letters (a-z) or digits, and is shown in lower case.
-- A table holds 60 students, counting any who have a seat but are away. Those without a seat watch.
-- A student who is cut off keeps their seat, and whoever next joins under that name has it. While
-  the server still sees the old connection the name is taken, so the student joins under another
-  and the teacher seats that.
+- A table holds 60 students, counting any who have a seat in any team but are away. Those without a
+  seat watch.
+- A student is known by name alone. One who is cut off keeps their seat, and whoever next joins
+  under that name has it. While the server still sees the old connection the name is taken, so the
+  student joins under another and the teacher seats that.
 - During a game, `seat` can change who plays each organ, but not how many there are.
+- Teams are numbered from 1. A table's first `seat` or `add` makes team 1. Both refuse a student who
+  has a seat in another team, here or away.
+- `split N` divides the students who are here by N, rounding up, and makes that many teams, or fewer
+  if needed to give each three. Sizes differ by one at most, larger teams first. Seats are filled in
+  order of name, a character at a time with digits first, so s10 comes before s2.
+- `split` forgets all games, for `tally` too, and students who are away lose their seats. It's
+  refused with fewer than three students here, or while any team has food inside.
+- A seated student follows their own team. Everyone else follows team 1 on opening or joining, and
+  after `split`. The teacher follows a team that they `add`, and `resume` keeps their choice. A
+  student who loses a seat by `seat` goes on following that team, until they leave or `watch`.
+- `watch N` answers as `look` does, or as `team` does if that team has had no lunch.
+- A team's news, which includes the reply to `seat` or `add`, goes only to its followers. Arrivals,
+  departures and the `who` after `split` go to the whole table.
+- The teacher gets one line when a team that they aren't following finishes. It isn't kept for a
+  teacher who is away.
+- `start all` is refused if there's no team to serve. `Served teams:` comes after any board that the
+  teacher is sent.
+- `class` is refused with no team, and `tally` with no finished game. Only the teacher may use them.
+- `tally` adds up each team's latest finished game, even if the team has begun another or has new
+  players. The most missed enzyme is first, and ties are in the order of `cards`.
 - A teacher who is cut off comes back with `resume CODE KEY`, which ends their old connection.
 - A table with nobody at it is kept, until it's the oldest of more than 1,000 such tables.
 - Someone who isn't at a table is disconnected after five refused lines, or 15 quiet minutes.
