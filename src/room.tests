@@ -87,9 +87,9 @@ test "a new player takes over the round as it stands, wherever the food is" {
   var room = room_at_lunch()
   _ = room.hear("ann", "acid 3")
   for player in ["ann", "ben"].first_items(each(0..3)) { _ = room.hear(player, "pass") }
-  before = copy room.game
+  before = copy room.teams[0].game
   expect room.hear("teacher", "seat dan eve fay").contains(", your turn")
-  expect room.game == before
+  expect room.teams[0].game == before
 }
 
 test "the table is told what each move did" {

@@ -1,0 +1,76 @@
+// One team's seats and its game. room.stet decides who may act on a team.
+import ./board
+import ./body { Organ }
+import ./command { Move, Name, refusal }
+import ./game { Game }
+import ./guide
+import ./menu { Sandwich }
+import ./report
+import ./turn
+
+pub type Team {
+  pub readonly seats: List<Name>,  // From the mouth down. A student who drops out keeps their seat.
+  pub readonly game: Game? = none,  // The one in play, or else the last.
+}
+  claim can_be_team(@seats)
+  claim if @game is some(game) and not game.is_over() { game.route.size == @seats.size }
+  claim every method except [seat] { @seats == (old self).seats }
+
+pub spec fn can_be_team(names: [Name]) -> Bool {
+  3 <= names.size <= 5 and every name in names { names.count(each => each == name) == 1 }
+}
+
+pub fn Team.new(names: [Name]) -> Team {
+  proved require can_be_team(names)
+
+  Team { seats: copy names }
+}
+
+pub fn Team.is_playing(self) -> Bool { @game is some(game) and not game.is_over() }
+
+// The student whose turn it is.
+pub fn Team.player(self) -> Name {
+  game = @game else panic("there's no food inside")
+  @seats[game.position]
+}
+
+// The round in play, or else the last report. It's none if the team has had no lunch.
+pub fn Team.view(self) -> Text? { @game.map(game => page(game, @seats)) }
+
+fn page(game: Game, seats: [Name]) -> Text {
+  if game.is_over() { report.page(game) } else { board.round(game, seats) }
+}
+
+// During a game this hands organs to other students, with whatever cards and moves they have left.
+pub fn Team.seat(edit self, names: [Name]) {
+  proved require can_be_team(names)
+  require not @is_playing() or names.size == @seats.size
+
+  @seats = copy names
+}
+
+// This and the methods below return the news for the team.
+pub fn Team.start(edit self, sandwich: Sandwich) -> Text {
+  require not @is_playing()
+
+  game = Game.new(@seats.size, sandwich)
+  news = "Lunch is a {sandwich.name} sandwich.\n{guide.goal}{board.round(game, @seats)}"
+  @game = game
+  news
+}
+
+pub fn Team.make_move(edit self, move: Move) -> Text {
+  edit game = @game else panic("there's no food inside")
+  turn.make_move(edit game, move)
+}
+
+pub fn Team.pass(edit self) -> Text {
+  edit game = @game else panic("there's no food inside")
+  story = turn.pass(edit game)
+  story + page(game, @seats)
+}
+
+pub fn Team.hurry(edit self, organ: Organ) -> Text {
+  if @game?.station().organ != organ { fail refusal("The food isn't in the {organ.name}.") }
+  "The teacher calls time. {@pass()}"
+}
