@@ -25,6 +25,7 @@ pub type TableCommand =
   | team
   | look
   | seat(List<Name>)
+  | add(List<Name>)
   | start(Sandwich)
   | hurry(Organ)  // It names the organ, so that it can't cross with a `pass` and end two rounds.
   | move(Move)
@@ -79,6 +80,7 @@ pub fn parse(line: Str) -> Command? {
     ["team"] => :at_table(:team)
     ["look"] => :at_table(:look)
     ["seat", ..] => :at_table(:seat(words[1..].map(parse_name)))
+    ["add", ..] => :at_table(:add(words[1..].map(parse_name)))
     ["start"] => :at_table(:start(:cheese))
     ["start", sandwich] => :at_table(:start(parse_sandwich(sandwich)))
     ["hurry", organ] => :at_table(:hurry(parse_organ(organ)))

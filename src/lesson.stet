@@ -21,37 +21,53 @@ spec fn have_same_seats(was: [Team], now: [Team]) -> Bool {
 
 // Who may give each command, and when.
 spec fn Room.allows(self, person: Person, command: TableCommand) -> Bool {
-  own = 0
-  if @teams.get(own) is some(team) and team.game is some(game) and game.position < game.route.size {
-    is_player = person == :student(team.seats[game.position])
-    return match command {
-      :who | :team | :look => true
-      :seat(names) => person == :teacher
-        and names.size == team.seats.size
-        and are_available(names, @present, @teams)
-      :start(_) => false
-      :hurry(organ) => person == :teacher and organ == game.route[game.position].organ
-      :move(move) => is_player and rules.may_move(game, move)
-      :pass => is_player
-    }
-  }
-
+  own = @followed(person)
+  is_teacher = person == :teacher
   match command {
     :who => true
     :team => @teams.size > 0
     :look => @teams.get(own)?.game is not none
-    :seat(names) =>
-      person == :teacher and 3 <= names.size <= 5 and are_available(names, @present, @teams)
-    :start(_) => person == :teacher and @teams.size > 0
-    :hurry(_) | :move(_) | :pass => false
+    :seat(names) => is_teacher
+      and are_available(names, @present, @teams, own)
+      and if has_food(@teams, own) {
+        names.size == @teams[own].seats.size
+      } else {
+        3 <= names.size <= 5
+      }
+    :add(names) =>
+      is_teacher and 3 <= names.size <= 5 and are_available(names, @present, @teams, @teams.size)
+    :start(_) => is_teacher and @teams.size > 0 and not has_food(@teams, own)
+    :hurry(organ) => is_teacher
+      and @teams.get(own)?.game is some(game)
+      and game.route.get(game.position)?.organ == organ
+    :move(move) => has_turn(@teams, own, person)
+      and @teams[own].game is some(game)
+      and rules.may_move(game, move)
+    :pass => has_turn(@teams, own, person)
   }
 }
 
-// Each is named once, and is at the table or already has a seat.
-spec fn are_available(names: [Name], present: Map<Person, ClientId>, teams: [Team]) -> Bool {
+spec fn has_food(teams: [Team], index: Int) -> Bool {
+  teams.get(index)?.game is some(game) and game.position < game.route.size
+}
+
+spec fn has_turn(teams: [Team], index: Int, person: Person) -> Bool {
+  has_food(teams, index)
+    and teams[index].game is some(game)
+    and person == :student(teams[index].seats[game.position])
+}
+
+// Each is named once, has no seat in another team, and is at the table or already in this team.
+spec fn are_available(
+  names: [Name],
+  present: Map<Person, ClientId>,
+  teams: [Team],
+  own: Int,
+) -> Bool {
   every name in names {
     names.count(each => each == name) == 1
       and (present.has(:student(name)) or is_seated(teams, name))
+      and every index, team in teams { index == own or not team.seats.has(name) }
   }
 }
 
@@ -61,6 +77,7 @@ spec fn has_carried_out(was: [Team], now: [Team], own: Int, command: TableComman
   match command {
     :who | :team | :look => now == was
     :seat(names) => has_seated(was, now, own, names)
+    :add(names) => has_seated(was, now, was.size, names)
     :start(sandwich) => keeps_all_but_game(was, now, own) and is_served(now[own], sandwich)
     :hurry(_) | :pass => keeps_all_but_game(was, now, own)
       and was[own].game is some(before)
@@ -91,4 +108,36 @@ spec fn has_seated(was: [Team], now: [Team], own: Int, names: [Name]) -> Bool {
 
 spec fn is_served(team: Team, sandwich: menu.Sandwich) -> Bool {
   team.game is some(game) and rules.is_fresh(game, team.seats.size, sandwich)
+}
+
+// The teacher and the students who are here follow the team that they did, unless the command is
+// one that moves them. So a student who loses a seat goes on following that team.
+spec fn has_moved_followers(was: Room, now: Room, sender: Person, command: TableCommand) -> Bool {
+  every person: Person {
+    before = was.followed(person)
+    expected = match command {
+      :seat(names) if person is :student(name) and names.has(name) => was.followed(sender)
+      :add(names) if person is :student(name) and names.has(name) => was.teams.size
+      :add(_) if person == sender => was.teams.size
+      else => before
+    }
+
+    if person == :teacher or was.present.has(person) { now.followed(person) == expected }
+  }
+}
+
+// An answer is for its sender alone, and a team's news is for that team's followers.
+spec fn is_well_addressed(
+  replies: [Reply],
+  was: Room,
+  sender: Person,
+  command: TableCommand,
+) -> Bool {
+  own = was.followed(sender)
+  match command {
+    :who | :team | :look => replies is [:to_sender(_)]
+    :seat(_) | :start(_) | :hurry(_) | :move(_) | :pass =>
+      replies is [:to_followers(index, _)] and index == own
+    :add(_) => replies is [:to_followers(index, _)] and index == was.teams.size
+  }
 }

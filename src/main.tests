@@ -336,3 +336,34 @@ test "news and goodbyes arrive wherever a line pauses, and it's still read as on
     expect write_bytes("old laptop", "", 1s).is_closed()
   })
 }
+
+test "a team's news goes only to its followers, and arrivals go to everyone" with scenarios {
+  with_server(() => {
+    code = open_table("teacher", ["ann", "ben", "cat", "dan", "eve", "fay", "gus"])
+    steps: List<(Str, Str, Str)> = [
+      ("teacher", "seat ann ben cat", "teacher ann ben cat dan eve fay gus"),
+      ("teacher", "start", "teacher ann ben cat dan eve fay gus"),
+      ("teacher", "add dan eve fay", "teacher dan eve fay"),
+      ("teacher", "start", "teacher dan eve fay"),
+      ("ann", "acid 1", "ann ben cat gus"),
+      ("dan", "pass", "teacher dan eve fay"),
+      ("teacher", "seat gus eve fay", "teacher dan eve fay gus"),
+      ("ann", "pass", "ann ben cat"),
+      ("teacher", "hurry stomach", "teacher dan eve fay gus"),
+    ]
+    everyone = ["teacher", "ann", "ben", "cat", "dan", "eve", "fay", "gus"]
+    for (sender, line, followers) in steps {
+      story = send(sender, line)
+      expect story != "" and not story.starts_with("!")
+      for name in everyone {
+        expect receive(name) == if name != sender and followers.contains(name) { story } else { "" }
+      }
+    }
+
+    expect send("hal", "join {code} hal").contains("ben, your turn")
+    for name in everyone { expect receive(name) == "hal is here.\n" }
+    close("fay")
+    expect receive("ann") == "fay has left.\n"
+    expect send("fay", "join {code} fay").contains("fay, your turn")
+  })
+}

@@ -24,6 +24,12 @@ pub fn greeting_hides_key(room: Room, other_key: Text, person: Person) -> Bool f
   outcome_of(() => room.greeting(person)) == outcome_of(() => twin.greeting(person))
 }
 
+pub fn followers_hides_key(room: Room, other_key: Text, index: Size) -> Bool {
+  claim result
+
+  room.followers(index) == Room { ..room, teacher_key: other_key }.followers(index)
+}
+
 pub fn enter_hides_key(
   edit room: Room,
   other_key: Text,

@@ -24,14 +24,24 @@ pub fn Person.title(self) -> Text {
   }
 }
 
-pub type Reply = to_sender(Text) | to_everyone(Text)
+pub type Reply = to_sender(Text) | to_followers(team: Size, news: Text)
+
+pub fn Reply.text(self) -> Str {
+  match self {
+    :to_sender(text) | :to_followers(_, text) => text
+  }
+}
 
 pub type Room {
   teacher_key: Text,
   pub readonly present: Map<Person, ClientId> = Map(),
   teams: List<Team> = [],  // Team 1 is at index 0.
+  // The team that each follows while they have no seat, if it isn't the first by default. A
+  // student's entry goes when they leave, and the teacher's stays.
+  choices: Map<Person, Size> = Map(),
 }
   claim has_one_seat_each(@teams)
+  claim every _, index in @choices { index < @teams.size }
   claim every method { @teacher_key == (old self).teacher_key }
   // Only commands touch the teams, so the claims on `run` cover all that happens to them.
   claim every method except [run, seat] { @teams == (old self).teams }
@@ -59,6 +69,32 @@ fn Room.seat_count(self) -> Int { @teams.sum(team => team.seats.size) }
 
 fn Room.watchers(self) -> List<Name> { @students().filter(name => find_team(@teams, name) is none) }
 
+// The index of the team that someone follows. It's 0 at a table that has no team yet.
+fn Room.followed(self, person: Person) -> Size {
+  claim result == 0 or result < @teams.size
+
+  // A seated student always follows their own team.
+  claim every index, team in @teams {
+    if person is :student(name) and team.seats.has(name) { result == index }
+  }
+
+  if person is :student(name) and find_team(@teams, name) is some(index) { return index }
+  @choices.get(person) else 0
+}
+
+// Those who are sent the news of the team at `index`.
+pub fn Room.followers(self, index: Size) -> List<ClientId> {
+  claim every person, id in @present {
+    if @followed(person) == index { result.has(id) }
+  }
+
+  claim every id in result {
+    any person, own in @present { own == id and @followed(person) == index }
+  }
+
+  @present.filter_map((person, id) => if @followed(person) == index { id } else { none })
+}
+
 pub fn Room.enter(edit self, person: Person, id: ClientId) {
   // Nobody takes the place of someone who's still here.
   claim if (old @present).has(person) { fails }
@@ -74,6 +110,9 @@ pub fn Room.enter(edit self, person: Person, id: ClientId) {
   claim every each: Person {
     @present.get(each) == if succeeds and each == person { id } else { (old @present).get(each) }
   }
+
+  // Nobody's arrival changes whom anyone follows.
+  claim identical(@choices, old @choices)
 
   if @present.has(person) { fail refusal("Someone here has that name. Choose another.") }
 
@@ -91,10 +130,18 @@ pub fn Room.leave(edit self, person: Person) {
     @present.get(each) == if each == person { none } else { (old @present).get(each) }
   }
 
+  claim every each: Person {
+    is_forgotten = each == person and person != :teacher
+    @choices.get(each) == if is_forgotten { none } else { (old @choices).get(each) }
+  }
+
   @present.retain((each, _) => each != person)
+  if person is not :teacher { @choices.swap_remove(person) }
 }
 
-pub fn Room.run(edit self, person: Person, command: TableCommand) -> Reply {
+pub fn Room.run(edit self, person: Person, command: TableCommand) -> List<Reply> {
+  spec followed = (old self).followed(person)
+
   // No command moves a sandwich back, makes it skip an organ, or swaps it for another.
   claim every index, team in old @teams {
     if team.game is some(was) and not was.is_over() {
@@ -119,40 +166,45 @@ pub fn Room.run(edit self, person: Person, command: TableCommand) -> Reply {
   claim succeeds == (old self).allows(person, command)
   claim if fails { identical(self, old self) }
   claim identical(@present, old @present)
-  claim if succeeds { has_carried_out(old @teams, @teams, 0, command) }
+  claim if succeeds { has_carried_out(old @teams, @teams, followed, command) }
+  claim if succeeds { has_moved_followers(old self, self, person, command) }
+  claim if succeeds { is_well_addressed(result, old self, person, command) }
 
-  // Only the answer to a question is kept from the rest of the table.
-  claim if succeeds {
-    (result is :to_sender(_)) == (command is :who | :team | :look)
-  }
-
-  own = 0
+  own = @followed(person)
   match command {
-    :who => :to_sender(@roll_call())
-    :team => :to_sender(board.team(@team(own).seats))
-    :look => :to_sender(@view(own))
+    :who => [:to_sender(@roll_call())]
+    :team => [:to_sender(board.team(@team(own).seats))]
+    :look => [:to_sender(@view(own))]
     :seat(names) => {
       require_teacher(person)
       @seat(own, names)
-      :to_everyone(if @is_playing(own) { @roll_call() + @view(own) } else { board.team(names) })
+      news = if @is_playing(own) { @roll_call() + @view(own) } else { board.team(names) }
+      [:to_followers(own, news)]
+    }
+    :add(names) => {
+      require_teacher(person)
+      added = @teams.size
+      @seat(added, names)
+      @choices[person] = added
+      [:to_followers(added, "Team {added + 1} is seated.\n{board.team(names)}")]
     }
     :start(sandwich) => {
       require_teacher(person)
       if @team(own).is_playing() { fail refusal("The last sandwich is still inside.") }
-      :to_everyone(@teams[own].start(sandwich))
+      [:to_followers(own, @teams[own].start(sandwich))]
     }
     :hurry(organ) => {
       require_teacher(person)
       @require_food(own)
-      :to_everyone(@teams[own].hurry(organ))
+      [:to_followers(own, @teams[own].hurry(organ))]
     }
     :move(move) => {
       @require_turn(own, person)
-      :to_everyone(@teams[own].make_move(move))
+      [:to_followers(own, @teams[own].make_move(move))]
     }
     :pass => {
       @require_turn(own, person)
-      :to_everyone(@teams[own].pass())
+      [:to_followers(own, @teams[own].pass())]
     }
   }
 }
@@ -184,32 +236,51 @@ fn Room.team(self, index: Size) -> read Team {
 // Seats the team at `index`, or a new team if that's just past the last.
 fn Room.seat(edit self, index: Size, names: [Name]) {
   if not min_team_size <= names.size <= max_team_size {
-    fail refusal("Seat {min_team_size} to {max_team_size} students, as in `seat ann ben cat`.")
+    example = if index > 0 and index == @teams.size { "add" } else { "seat" }
+    fail refusal("Seat {min_team_size} to {max_team_size} students, as in `{example} ann ben cat`.")
   }
 
   if @is_playing(index) and names.size != @teams[index].seats.size {
     fail refusal("The game in play has {@teams[index].seats.size} organs.")
   }
 
-  require_available(names, @present, @teams)
-  if index == @teams.size { @teams.push(Team(names)) } else { @teams[index].seat(names) }
+  require_available(names, @present, @teams, index)
+  if index == @teams.size { return @teams.push(Team(names)) }
+  keep_following(edit @choices, @teams[index].seats, @present, index)
+  @teams[index].seat(names)
 }
 
-// This isn't given the whole Room, so that privacy.stet needn't look inside its loop.
-fn require_available(names: [Name], present: Map<Person, ClientId>, teams: [Team]) {
-  claim succeeds == are_available(names, present, teams)
+// This and the next aren't given the whole Room, so that privacy.stet needn't look inside their
+// loops.
+fn require_available(names: [Name], present: Map<Person, ClientId>, teams: [Team], index: Size) {
+  claim succeeds == are_available(names, present, teams, index)
 
   for name in names {
     if names.count(each => each == name) > 1 { fail refusal("{name} can only have one seat.") }
-    if not present.has(:student(name)) and find_team(teams, name) is none {
+    if find_team(teams, name) is some(seated) {
+      if seated != index { fail refusal("{name} has a seat in team {seated + 1}.") }
+    } else if not present.has(:student(name)) {
       fail refusal("{name} isn't at this table.")
     }
   }
 }
 
+// Has the players who are here go on following their team if they lose their seats.
+fn keep_following(
+  edit choices: Map<Person, Size>,
+  players: [Name],
+  present: Map<Person, ClientId>,
+  index: Size,
+) {
+  for name in players {
+    if present.has(:student(name)) { choices[:student(name)] = index }
+  }
+}
+
 // What someone needs to know as they arrive.
 pub fn Room.greeting(self, person: Person) -> Text {
-  if @is_playing(0) { return @view(0) }
+  own = @followed(person)
+  if @is_playing(own) { return @view(own) }
   match person {
     :teacher => "When your students are here, type `seat NAME NAME NAME`, and then `start`.\n"
     :student(_) => "While you wait for lunch, type `cards` to meet the enzymes.\n"
@@ -228,7 +299,8 @@ fn Room.roll_call(self) -> Text {
     "The teacher is away.\n"
   }
 
-  for team in @teams {
+  for index, team in @teams {
+    if @teams.size > 1 { page.add("Team {index + 1}:\n") }
     for position, name in team.seats {
       organ = body.route(team.seats.size)[position].organ
       away = if @present.has(:student(name)) { "" } else { ", who is away" }

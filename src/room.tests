@@ -9,19 +9,17 @@ fn full_room() -> Room {
   room
 }
 
-// Returns what the sender of a line is told.
+// Returns the table's replies to a line, whoever they're for.
 fn Room.hear(edit self, sender: Str, line: Str) -> Text {
   person: Person = if sender == "teacher" { :teacher } else { :student(sender) }
-  reply = {
+  replies = {
     some(:at_table(typed)) = command.parse(line) else panic("not a table's command")
     @run(person, typed)
   } catch Refusal(refused) {
     return "! {refused.reason}"
   }
 
-  match reply {
-    :to_sender(text) | :to_everyone(text) => text
-  }
+  replies.map(reply => reply.text()).join("")
 }
 
 test "a team is three to five different students who are at the table" {
@@ -148,4 +146,74 @@ test "a full table keeps a place for each player who's away, until their seat is
   _ = room.hear("teacher", "seat fay ben cat")
   room.enter(:student("late"), ClientId(61))
   expect room.enter(:student("ann"), ClientId(62)) fails Refusal { reason: "That table is full." }
+}
+
+// Team 1 is ann, ben and cat, at lunch. Team 2 is dan, eve and fay, and the teacher follows it.
+fn room_with_two_teams() -> Room {
+  var room = room_at_lunch()
+  _ = room.hear("teacher", "add dan eve fay")
+  room
+}
+
+test "the teacher adds a team while another plays, and then follows it" {
+  var room = room_at_lunch()
+  expect room.hear("dan", "add dan eve fay") == "! Only the teacher can do that."
+  expect room.hear("teacher", "add dan eve") == "! Seat 3 to 5 students, as in `add ann ben cat`."
+  expect room.hear("teacher", "add dan eve fay").starts_with("Team 2 is seated.\nThe team:\n")
+  expect room.hear(each("teacher", "dan"), "look").starts_with("! Lunch hasn't been served.")
+  expect room.hear("teacher", "start tuna").contains("dan, your turn")
+  expect room.hear("teacher", "hurry mouth").contains("eve, your turn")
+  expect room.hear("eve", "look").contains("23 letters swallowed")
+  expect room.hear("ben", "look").contains("ann, your turn")
+  expect room.hear("ben", "pass") == "! It's ann's turn."
+}
+
+test "a student with a seat in another team can't be seated, here or away" {
+  var room = room_with_two_teams()
+  for name in ["gus", "hal"] { room.enter(:student(name), ClientId(room.present.size)) }
+  if each(false, true) { room.leave(:student("ben")) }
+  expect room.hear("teacher", "{each("add", "seat")} gus hal ben") == "! ben has a seat in team 1."
+  expect room.hear("teacher", "add gus hal dan") == "! dan has a seat in team 2."
+}
+
+test "with several teams, `who` has a heading for each" {
+  var room = room_with_two_teams()
+  room.enter(:student("gus"), ClientId(7))
+  room.leave(:student("eve"))
+  expect room.hear("ann", "who") == """
+    The teacher is here.
+    Team 1:
+    The mouth is ann.
+    The stomach is ben.
+    The intestine is cat.
+    Team 2:
+    The mouth is dan.
+    The stomach is eve, who is away.
+    The intestine is fay.
+    Watching: gus
+
+    """
+}
+
+test "a student who loses a seat goes on following that team, until they leave" {
+  var room = room_with_two_teams()
+  room.enter(:student("gus"), ClientId(7))
+  room.enter(:student("hal"), ClientId(8))
+  room.leave(:student("eve"))
+  _ = room.hear("teacher", "seat gus hal fay")
+  expect room.hear("dan", "team").contains("The mouth is gus")
+
+  room.leave(:student("dan"))
+  name = each("dan", "eve")
+  room.enter(:student(name), ClientId(9))
+  expect room.hear(name, "team").contains("The mouth is ann")
+}
+
+test "the sixty places count every team's seats" {
+  var room = room_with_two_teams()
+  for n in 7..=60 { room.enter(:student("s{n}"), ClientId(n)) }
+  for name in ["ann", "fay"] { room.leave(:student(name)) }
+  expect room.enter(:student("late"), ClientId(61)) fails Refusal { reason: "That table is full." }
+  room.enter(:student("ann"), ClientId(62))
+  room.enter(:student("fay"), ClientId(63))
 }

@@ -5,7 +5,7 @@ import shared_state { Queue, SharedState, Table, Tx, Visitor }
 import tasks
 import ./command { Command, refusal }
 import ./guide
-import ./room { ClientId, Person, Room }
+import ./room { ClientId, Person, Reply, Room }
 
 // Without vowels, a code can't spell a word. Without l, it can't be misread as a 1.
 const code_letters: Str = "bcdfghjkmnpqrstvwxz"
@@ -83,11 +83,11 @@ pub fn School.run(edit self, edit tx: Tx, id: ClientId, command: Command) {
 
   claim if fails { Room.run never returned _ }
 
-  // Its reply is passed on whole, to those that it's meant for.
-  claim after Room.run returned :to_sender(answer) { School.tell(id: id, text: answer) called }
-  claim after Room.run returned :to_everyone(news) {
-    (old @clients).get(id)?.membership is some(own)
-      and School.tell_table(code: own.code, text: news) called
+  // Each of its replies is passed on whole, at that table.
+  claim after Room.run returned replies {
+    (old @clients).get(id)?.membership is some(own) and every reply in replies {
+      School.deliver(sender: id, code: own.code, reply: reply) called
+    }
   }
 
   // Someone is only let in as a teacher by opening a table, or with that table's own key.
@@ -122,12 +122,10 @@ pub fn School.run(edit self, edit tx: Tx, id: ClientId, command: Command) {
     :join(code, name) => @enter(edit tx, id, code, :student(name))
     :resume(code, key) => @resume(edit tx, id, code, key)
     :at_table(table_command) => {
-      Membership { code, person } = @clients.at(id).membership
+      Membership { code, person } = copy @clients.at(id).membership
         else fail refusal("You aren't at a table. Type `join CODE NAME`, or `open` to teach.")
-      match @rooms.at_to_edit(code).run(person, table_command) {
-        :to_sender(text) => @tell(edit tx, id, text)
-        :to_everyone(text) => @tell_table(edit tx, code, text)
-      }
+      replies = @rooms.at_to_edit(code).run(person, table_command)
+      for reply in replies { @deliver(edit tx, id, code, reply) }
     }
     :quit => @dismiss(edit tx, id, "Goodbye.\n")
   }
@@ -199,6 +197,27 @@ fn School.tell_table(edit self, edit tx: Tx, code: Str, text: Str) {
   claim before School.tell(_, _, told, _) { listeners.has(told) }
 
   for id in @rooms.at(code).present.values() { @tell(edit tx, id, text) }
+}
+
+spec fn meant_for(reply: Reply, room: Room, sender: ClientId) -> [ClientId] {
+  match reply {
+    :to_sender(_) => [sender]
+    :to_followers(team, _) => room.followers(team)
+  }
+}
+
+fn School.deliver(edit self, edit tx: Tx, sender: ClientId, code: Str, reply: Reply) {
+  // A reply goes to all that it's meant for, and to nobody else.
+  spec listeners = meant_for(reply, (old @rooms).at(code), sender)
+  claim every listener in listeners { School.tell(id: listener, text: reply.text()) called }
+  claim before School.tell(_, _, told, _) { listeners.has(told) }
+
+  match reply {
+    :to_sender(text) => @tell(edit tx, sender, text)
+    :to_followers(team, news) => {
+      for id in @rooms.at(code).followers(team) { @tell(edit tx, id, news) }
+    }
+  }
 }
 
 // Ends a client's connection, and frees its name at once.
