@@ -24,6 +24,7 @@ pub type TableCommand =
   | who
   | team
   | look
+  | watch(number: Int)  // Teams are numbered from 1.
   | seat(List<Name>)
   | add(List<Name>)
   | start(Sandwich)
@@ -62,6 +63,11 @@ fn parse_dose(words: [Str]) -> Dose {
   fail refusal("Say how far to shift the pH, from 1 to {max_dose}, as in `acid 2` or `base 3`.")
 }
 
+fn parse_team_number(words: [Str]) -> Int {
+  if words is [word] and word.parse_digits(10) is some(number) { return number }
+  fail refusal("Give the team's number, as in `watch 2`.")
+}
+
 // Returns none for a blank line.
 pub fn parse(line: Str) -> Command? {
   lowered = line.lower_ascii()
@@ -79,6 +85,7 @@ pub fn parse(line: Str) -> Command? {
     ["who"] => :at_table(:who)
     ["team"] => :at_table(:team)
     ["look"] => :at_table(:look)
+    ["watch", ..] => :at_table(:watch(parse_team_number(words[1..])))
     ["seat", ..] => :at_table(:seat(words[1..].map(parse_name)))
     ["add", ..] => :at_table(:add(words[1..].map(parse_name)))
     ["start"] => :at_table(:start(:cheese))
@@ -103,6 +110,8 @@ expect parse("JOIN BCDFG Ann2") == :join("bcdfg", "ann2")
 expect parse("join bcdfg {each("a b", "a\u{1b}[2J", "abcdefghijklmnopq")}") fails Refusal { .. }
 expect parse("base 3") == :at_table(:move(:prepare(:base(3))))
 expect parse("acid {each("", "0", "4", "-1", "1 1", "99999999999999999999")}") fails Refusal { .. }
+expect parse("watch 12") == :at_table(:watch(12))
+expect parse("watch {each("", "two", "-1", "1 2", "99999999999999999999")}") fails Refusal { .. }
 
 expect parse(
   each("start ham", "hurry", "hurry liver", "play spit 1", "play amylase", "resume a")

@@ -24,6 +24,7 @@ pub const help: Str = """
     join CODE NAME    Come to a table as a student.
     who               Show who is at your table.
     team, look        Show what each organ is dealt, or where the food is.
+    watch N           Follow team N, if you have no seat.
     quit              Leave.
   The teacher:
     resume CODE KEY   Come back to your table from a new connection.

@@ -27,6 +27,8 @@ spec fn Room.allows(self, person: Person, command: TableCommand) -> Bool {
     :who => true
     :team => @teams.size > 0
     :look => @teams.get(own)?.game is not none
+    :watch(number) => 1 <= number <= @teams.size
+      and (number - 1 == own or not (person is :student(name) and is_seated(@teams, name)))
     :seat(names) => is_teacher
       and are_available(names, @present, @teams, own)
       and if has_food(@teams, own) {
@@ -75,7 +77,7 @@ spec fn are_available(
 // `hurry` end a round, a move is made just as it was typed, and only `start` serves a sandwich.
 spec fn has_carried_out(was: [Team], now: [Team], own: Int, command: TableCommand) -> Bool {
   match command {
-    :who | :team | :look => now == was
+    :who | :team | :look | :watch(_) => now == was
     :seat(names) => has_seated(was, now, own, names)
     :add(names) => has_seated(was, now, was.size, names)
     :start(sandwich) => keeps_all_but_game(was, now, own) and is_served(now[own], sandwich)
@@ -119,6 +121,7 @@ spec fn has_moved_followers(was: Room, now: Room, sender: Person, command: Table
       :seat(names) if person is :student(name) and names.has(name) => was.followed(sender)
       :add(names) if person is :student(name) and names.has(name) => was.teams.size
       :add(_) if person == sender => was.teams.size
+      :watch(number) if person == sender => number - 1
       else => before
     }
 
@@ -135,7 +138,7 @@ spec fn is_well_addressed(
 ) -> Bool {
   own = was.followed(sender)
   match command {
-    :who | :team | :look => replies is [:to_sender(_)]
+    :who | :team | :look | :watch(_) => replies is [:to_sender(_)]
     :seat(_) | :start(_) | :hurry(_) | :move(_) | :pass =>
       replies is [:to_followers(index, _)] and index == own
     :add(_) => replies is [:to_followers(index, _)] and index == was.teams.size

@@ -367,3 +367,17 @@ test "a team's news goes only to its followers, and arrivals go to everyone" wit
     expect send("fay", "join {code} fay").contains("fay, your turn")
   })
 }
+
+test "`resume` keeps the teacher's choice of team, and a watcher who rejoins is back at team 1"
+    with scenarios {
+  with_server(() => {
+    (code, key) = open_with_key("teacher")
+    for name in "ann ben cat dan eve fay gus".words() { _ = send(name, "join {code} {name}") }
+    _ = send("teacher", "seat ann ben cat\nstart\nadd dan eve fay\nstart\nwatch 1\nwatch 2")
+    _ = send("gus", "watch 2")
+    close("gus")
+    if each(false, true) { close("teacher") }
+    expect send("gus", "join {code} gus").contains("ann, your turn")
+    expect send("new laptop", "resume {code} {key}").contains("dan, your turn")
+  })
+}

@@ -175,6 +175,7 @@ pub fn Room.run(edit self, person: Person, command: TableCommand) -> List<Reply>
     :who => [:to_sender(@roll_call())]
     :team => [:to_sender(board.team(@team(own).seats))]
     :look => [:to_sender(@view(own))]
+    :watch(number) => [:to_sender(@watch(person, number))]
     :seat(names) => {
       require_teacher(person)
       @seat(own, names)
@@ -231,6 +232,17 @@ fn Room.require_turn(self, index: Size, person: Person) {
 
 fn Room.team(self, index: Size) -> read Team {
   @teams.get(index) else fail refusal("Nobody is seated yet. The teacher types `seat NAME...`.")
+}
+
+fn Room.watch(edit self, person: Person, number: Int) -> Text {
+  if not 1 <= number <= @teams.size { fail refusal("There's no such team. Type `who`.") }
+  index = number - 1
+  if person is :student(name) and find_team(@teams, name) is some(own) and own != index {
+    fail refusal("You have a seat in team {own + 1}, so you follow that one.")
+  }
+
+  @choices[person] = index
+  @teams[index].view() else board.team(@teams[index].seats)
 }
 
 // Seats the team at `index`, or a new team if that's just past the last.

@@ -217,3 +217,23 @@ test "the sixty places count every team's seats" {
   room.enter(:student("ann"), ClientId(62))
   room.enter(:student("fay"), ClientId(63))
 }
+
+test "`watch` answers as `look` does, or as `team` does before a team's first lunch" {
+  var room = room_with_two_teams()
+  room.enter(:student("gus"), ClientId(7))
+  viewer = each("teacher", "gus")
+  expect room.hear(viewer, "watch 2") == room.hear("dan", "team")
+  expect room.hear(viewer, "team") == room.hear("dan", "team")
+  expect room.hear(viewer, "watch 1") == room.hear("ann", "look")
+  for name in ["ann", "ben", "cat"] { _ = room.hear(name, "pass") }
+  expect room.hear(viewer, "watch 1").contains("=== After lunch ===")
+}
+
+test "nobody can watch a team that doesn't exist, or leave their own to watch another" {
+  var room = full_room()
+  expect room.hear("teacher", "watch 1") == "! There's no such team. Type `who`."
+  room = room_with_two_teams()
+  expect room.hear("teacher", "watch {each(0, 3)}") == "! There's no such team. Type `who`."
+  expect room.hear("dan", "watch 1") == "! You have a seat in team 2, so you follow that one."
+  expect room.hear("ann", "watch 1") == room.hear("ann", "look")
+}
