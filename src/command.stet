@@ -1,5 +1,5 @@
 // Turns a typed line into a command.
-import ./body { Organ }
+import ./body { Organ, TeamSize, max_team_size, min_team_size }
 import ./enzyme { Enzyme }
 import ./game { Dose, Preparation, max_dose }
 import ./menu { Sandwich }
@@ -27,6 +27,7 @@ pub type TableCommand =
   | watch(number: Int)  // Teams are numbered from 1.
   | seat(List<Name>)
   | add(List<Name>)
+  | split(TeamSize)
   | start(Sandwich)
   | hurry(Organ)  // It names the organ, so that it can't cross with a `pass` and end two rounds.
   | move(Move)
@@ -55,17 +56,23 @@ fn parse_card(word: Str) -> Enzyme {
   Enzyme.from_name(word) else fail refusal("There's no such card. Type `cards`.")
 }
 
-fn parse_dose(words: [Str]) -> Dose {
-  if words is [word] and word.parse_digits(10) is some(number) and Dose.of(number) is some(dose) {
-    return dose
-  }
+// Returns none unless `words` is just one number.
+fn parse_number(words: [Str]) -> Int? {
+  if words is [word] { word.parse_digits(10) } else { none }
+}
 
+fn parse_dose(words: [Str]) -> Dose {
+  if parse_number(words) is some(number) and Dose.of(number) is some(dose) { return dose }
   fail refusal("Say how far to shift the pH, from 1 to {max_dose}, as in `acid 2` or `base 3`.")
 }
 
 fn parse_team_number(words: [Str]) -> Int {
-  if words is [word] and word.parse_digits(10) is some(number) { return number }
-  fail refusal("Give the team's number, as in `watch 2`.")
+  parse_number(words) else fail refusal("Give the team's number, as in `watch 2`.")
+}
+
+fn parse_team_size(words: [Str]) -> TeamSize {
+  if parse_number(words) is some(number) and TeamSize.of(number) is some(size) { return size }
+  fail refusal("Give a team size from {min_team_size} to {max_team_size}, as in `split 4`.")
 }
 
 // Returns none for a blank line.
@@ -88,6 +95,7 @@ pub fn parse(line: Str) -> Command? {
     ["watch", ..] => :at_table(:watch(parse_team_number(words[1..])))
     ["seat", ..] => :at_table(:seat(words[1..].map(parse_name)))
     ["add", ..] => :at_table(:add(words[1..].map(parse_name)))
+    ["split", ..] => :at_table(:split(parse_team_size(words[1..])))
     ["start"] => :at_table(:start(:cheese))
     ["start", sandwich] => :at_table(:start(parse_sandwich(sandwich)))
     ["hurry", organ] => :at_table(:hurry(parse_organ(organ)))
@@ -112,6 +120,7 @@ expect parse("base 3") == :at_table(:move(:prepare(:base(3))))
 expect parse("acid {each("", "0", "4", "-1", "1 1", "99999999999999999999")}") fails Refusal { .. }
 expect parse("watch 12") == :at_table(:watch(12))
 expect parse("watch {each("", "two", "-1", "1 2", "99999999999999999999")}") fails Refusal { .. }
+expect parse("split {each("", "2", "6", "four", "3 3")}") fails Refusal { .. }
 
 expect parse(
   each("start ham", "hurry", "hurry liver", "play spit 1", "play amylase", "resume a")

@@ -30,6 +30,7 @@ pub const help: Str = """
     resume CODE KEY   Come back to your table from a new connection.
     seat NAME...      Seat three to five students, from the mouth down.
     add NAME...       Seat them as a new team, and follow it.
+    split N           Put everyone in new teams of about N, from 3 to 5.
     start [SANDWICH]  Serve lunch.
     hurry ORGAN       End that organ's round for it.
   The organ with the food (each is one move, except for pass):

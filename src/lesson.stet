@@ -38,6 +38,9 @@ spec fn Room.allows(self, person: Person, command: TableCommand) -> Bool {
       }
     :add(names) =>
       is_teacher and 3 <= names.size <= 5 and are_available(names, @present, @teams, @teams.size)
+    :split(_) => is_teacher
+      and @students().size >= 3
+      and every index in 0..@teams.size { not has_food(@teams, index) }
     :start(_) => is_teacher and @teams.size > 0 and not has_food(@teams, own)
     :hurry(organ) => is_teacher
       and @teams.get(own)?.game is some(game)
@@ -75,11 +78,13 @@ spec fn are_available(
 
 // What a command does to the teams, when its sender follows the one at `own`. Only `pass` and
 // `hurry` end a round, a move is made just as it was typed, and only `start` serves a sandwich.
-spec fn has_carried_out(was: [Team], now: [Team], own: Int, command: TableCommand) -> Bool {
+spec fn has_carried_out(room: Room, now: [Team], own: Int, command: TableCommand) -> Bool {
+  was = room.teams
   match command {
     :who | :team | :look | :watch(_) => now == was
     :seat(names) => has_seated(was, now, own, names)
     :add(names) => has_seated(was, now, was.size, names)
+    :split(size) => is_split(now, room.students().sorted(), size)
     :start(sandwich) => keeps_all_but_game(was, now, own) and is_served(now[own], sandwich)
     :hurry(_) | :pass => keeps_all_but_game(was, now, own)
       and was[own].game is some(before)
@@ -116,13 +121,14 @@ spec fn is_served(team: Team, sandwich: menu.Sandwich) -> Bool {
 // one that moves them. So a student who loses a seat goes on following that team.
 spec fn has_moved_followers(was: Room, now: Room, sender: Person, command: TableCommand) -> Bool {
   every person: Person {
-    before = was.followed(person)
     expected = match command {
       :seat(names) if person is :student(name) and names.has(name) => was.followed(sender)
       :add(names) if person is :student(name) and names.has(name) => was.teams.size
       :add(_) if person == sender => was.teams.size
       :watch(number) if person == sender => number - 1
-      else => before
+      :split(_) if person == :teacher => 0
+      :split(_) => now.followed(person)  // Each student has a seat.
+      else => was.followed(person)
     }
 
     if person == :teacher or was.present.has(person) { now.followed(person) == expected }
@@ -141,6 +147,7 @@ spec fn is_well_addressed(
     :who | :team | :look | :watch(_) => replies is [:to_sender(_)]
     :seat(_) | :start(_) | :hurry(_) | :move(_) | :pass =>
       replies is [:to_followers(index, _)] and index == own
+    :split(_) => replies is [:to_everyone(_)]
     :add(_) => replies is [:to_followers(index, _)] and index == was.teams.size
   }
 }

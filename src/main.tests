@@ -381,3 +381,13 @@ test "`resume` keeps the teacher's choice of team, and a watcher who rejoins is 
     expect send("new laptop", "resume {code} {key}").contains("dan, your turn")
   })
 }
+
+test "everyone is shown `who` after a split" with scenarios {
+  with_server(() => {
+    students = ["ann", "ben", "cat", "dan", "eve", "fay"]
+    _ = open_table("teacher", students)
+    shown = send("teacher", "split 3")
+    expect shown.contains("Team 2:\nThe mouth is dan.\n") and shown == send("teacher", "who")
+    for name in students { expect receive(name) == shown }
+  })
+}

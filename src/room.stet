@@ -3,12 +3,12 @@ part lesson, privacy
 
 import sha256
 import ./board
-import ./body { max_team_size, min_team_size }
+import ./body { TeamSize, max_team_size, min_team_size }
 import ./command { Name, Refusal, TableCommand, refusal }
 import ./game
 import ./menu
 import ./rules
-import ./team { Team }
+import ./team { Team, is_split }
 
 // Five play, and the rest of a class can watch.
 pub const max_students = 60
@@ -24,11 +24,11 @@ pub fn Person.title(self) -> Text {
   }
 }
 
-pub type Reply = to_sender(Text) | to_followers(team: Size, news: Text)
+pub type Reply = to_sender(Text) | to_everyone(Text) | to_followers(team: Size, news: Text)
 
 pub fn Reply.text(self) -> Str {
   match self {
-    :to_sender(text) | :to_followers(_, text) => text
+    :to_sender(text) | :to_everyone(text) | :to_followers(_, text) => text
   }
 }
 
@@ -44,7 +44,7 @@ pub type Room {
   claim every _, index in @choices { index < @teams.size }
   claim every method { @teacher_key == (old self).teacher_key }
   // Only commands touch the teams, so the claims on `run` cover all that happens to them.
-  claim every method except [run, seat] { @teams == (old self).teams }
+  claim every method except [run, seat, split] { @teams == (old self).teams }
 
 pub fn Room.new(teacher_key: Str) -> Room {
   claim result.teacher_key == teacher_key
@@ -166,7 +166,7 @@ pub fn Room.run(edit self, person: Person, command: TableCommand) -> List<Reply>
   claim succeeds == (old self).allows(person, command)
   claim if fails { identical(self, old self) }
   claim identical(@present, old @present)
-  claim if succeeds { has_carried_out(old @teams, @teams, followed, command) }
+  claim if succeeds { has_carried_out(old self, @teams, followed, command) }
   claim if succeeds { has_moved_followers(old self, self, person, command) }
   claim if succeeds { is_well_addressed(result, old self, person, command) }
 
@@ -188,6 +188,11 @@ pub fn Room.run(edit self, person: Person, command: TableCommand) -> List<Reply>
       @seat(added, names)
       @choices[person] = added
       [:to_followers(added, "Team {added + 1} is seated.\n{board.team(names)}")]
+    }
+    :split(size) => {
+      require_teacher(person)
+      @split(size)
+      [:to_everyone(@roll_call())]
     }
     :start(sandwich) => {
       require_teacher(person)
@@ -287,6 +292,17 @@ fn keep_following(
   for name in players {
     if present.has(:student(name)) { choices[:student(name)] = index }
   }
+}
+
+fn Room.split(edit self, size: TeamSize) {
+  if @teams.find_where(team => team.is_playing()) is some(index) {
+    fail refusal("Team {index + 1} still has food inside.")
+  }
+
+  names = @students().sorted()
+  if names.size < min_team_size { fail refusal("A team needs {min_team_size} students.") }
+  @teams = team.split(names, size)
+  @choices = Map()
 }
 
 // What someone needs to know as they arrive.

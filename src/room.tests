@@ -237,3 +237,49 @@ test "nobody can watch a team that doesn't exist, or leave their own to watch an
   expect room.hear("dan", "watch 1") == "! You have a seat in team 2, so you follow that one."
   expect room.hear("ann", "watch 1") == room.hear("ann", "look")
 }
+
+// A table with the teacher and these students, who join in this order.
+fn room_of(names: Str) -> Room {
+  var room = Room.new("key")
+  room.enter(:teacher, ClientId(0))
+  for name in names.words() { room.enter(:student(name), ClientId(room.present.size)) }
+  room
+}
+
+fn Room.seating(self) -> Text { @teams.map(team => team.seats.join(" ")).join(", ") }
+
+test "`split` makes even teams, the larger first, in order of name" {
+  var room = room_of("m l k j i h g f e d c b a")
+  expect room.hear("teacher", "split 5") == room.hear("a", "who")
+  expect room.seating() == "a b c d e, f g h i, j k l m"
+  _ = room.hear("teacher", "split 3")
+  expect room.seating() == "a b c d, e f g, h i j, k l m"
+
+  room = room_of("s2 a s10 9z sa")
+  _ = room.hear("teacher", "split 4")
+  expect room.seating() == "9z a s10 s2 sa"
+}
+
+test "`split` is refused from a student, with two students here, or while any team has food" {
+  var room = room_of("ann ben cat")
+  expect room.hear("ann", "split 3") == "! Only the teacher can do that."
+  expect room.hear("teacher", "split 6").starts_with("! Give a team size from 3 to 5")
+  _ = room.hear("teacher", "split 3")
+  room.leave(:student("cat"))
+  expect room.hear("teacher", "split 3") == "! A team needs 3 students."
+
+  room = room_with_two_teams()
+  expect room.hear("teacher", "split 3") == "! Team 1 still has food inside."
+}
+
+test "`split` forgets the games, those who are away, and which team the teacher followed" {
+  var room = room_with_two_teams()
+  for name in ["ann", "ben", "cat"] { _ = room.hear(name, "pass") }
+  room.leave(:student("ben"))
+  room.enter(:student("gus"), ClientId(7))
+  _ = room.hear("teacher", "split 3")
+  expect room.seating() == "ann cat dan, eve fay gus"
+  expect room.hear("ann", "look").starts_with("! Lunch hasn't been served.")
+  room.enter(:student("ben"), ClientId(8))
+  expect room.hear(each("teacher", "ben"), "team").contains("The mouth is ann")
+}

@@ -1,6 +1,6 @@
 // One team's seats and its game. room.stet decides who may act on a team.
 import ./board
-import ./body { Organ }
+import ./body { Organ, TeamSize, min_team_size }
 import ./command { Move, Name, refusal }
 import ./game { Game }
 import ./guide
@@ -24,6 +24,34 @@ pub fn Team.new(names: [Name]) -> Team {
   proved require can_be_team(names)
 
   Team { seats: copy names }
+}
+
+// New teams have been made of just these students, in this order. There are as many as teams of
+// `size` would need, or as many as can have three. Sizes differ by one at most, the larger first.
+pub spec fn is_split(teams: [Team], names: [Name], size: Int) -> Bool {
+  teams.flat_map(team => team.seats) == names
+    and teams.size == min((names.size + size - 1) / size, names.size / 3)
+    and every index, team in teams {
+      team.game is none and every earlier in teams[..index] {
+        team.seats.size <= earlier.seats.size <= team.seats.size + 1
+      }
+    }
+}
+
+// Makes teams of about `size`, the larger ones first, and fills their seats in the order given.
+pub fn split(names: [Name], size: TeamSize) -> List<Team> {
+  require names.size >= min_team_size
+  claim is_split(result, names, size)
+
+  count = min(names.size.ceil_div(size), names.size / min_team_size)
+  var teams = List<Team>(), seated = 0
+  for index in 0..count {
+    seat_count = names.size / count + if index < names.size % count { 1 } else { 0 }
+    teams.push(Team(names[seated..seated + seat_count]))
+    seated += seat_count
+  }
+
+  teams
 }
 
 pub fn Team.is_playing(self) -> Bool { @game is some(game) and not game.is_over() }
