@@ -29,6 +29,7 @@ pub type TableCommand =
   | add(List<Name>)
   | split(TeamSize)
   | start(Sandwich)
+  | start_all(Sandwich)
   | hurry(Organ)  // It names the organ, so that it can't cross with a `pass` and end two rounds.
   | move(Move)
   | pass
@@ -97,6 +98,8 @@ pub fn parse(line: Str) -> Command? {
     ["add", ..] => :at_table(:add(words[1..].map(parse_name)))
     ["split", ..] => :at_table(:split(parse_team_size(words[1..])))
     ["start"] => :at_table(:start(:cheese))
+    ["start", "all"] => :at_table(:start_all(:cheese))
+    ["start", "all", sandwich] => :at_table(:start_all(parse_sandwich(sandwich)))
     ["start", sandwich] => :at_table(:start(parse_sandwich(sandwich)))
     ["hurry", organ] => :at_table(:hurry(parse_organ(organ)))
     ["hurry", ..] => fail refusal("Name the organ, as in `hurry mouth`.")
@@ -121,6 +124,7 @@ expect parse("acid {each("", "0", "4", "-1", "1 1", "99999999999999999999")}") f
 expect parse("watch 12") == :at_table(:watch(12))
 expect parse("watch {each("", "two", "-1", "1 2", "99999999999999999999")}") fails Refusal { .. }
 expect parse("split {each("", "2", "6", "four", "3 3")}") fails Refusal { .. }
+expect parse("start all ham") fails Refusal { .. }
 
 expect parse(
   each("start ham", "hurry", "hurry liver", "play spit 1", "play amylase", "resume a")
@@ -145,5 +149,6 @@ test "every card, dose, organ and sandwich is read as itself" {
 
   for lunch in Sandwich.all {
     expect parse("start {lunch.name}") == :at_table(:start(lunch))
+    expect parse("start all {lunch.name}") == :at_table(:start_all(lunch))
   }
 }

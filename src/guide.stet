@@ -32,6 +32,8 @@ pub const help: Str = """
     add NAME...       Seat them as a new team, and follow it.
     split N           Put everyone in new teams of about N, from 3 to 5.
     start [SANDWICH]  Serve lunch.
+    start all [SANDWICH]
+                      Serve every team that has no food inside.
     hurry ORGAN       End that organ's round for it.
   The organ with the food (each is one move, except for pass):
     play CARD CHAIN   Spend a card to cut all of its links in one chain.

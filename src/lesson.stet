@@ -42,6 +42,7 @@ spec fn Room.allows(self, person: Person, command: TableCommand) -> Bool {
       and @students().size >= 3
       and every index in 0..@teams.size { not has_food(@teams, index) }
     :start(_) => is_teacher and @teams.size > 0 and not has_food(@teams, own)
+    :start_all(_) => is_teacher and any index in 0..@teams.size { not has_food(@teams, index) }
     :hurry(organ) => is_teacher
       and @teams.get(own)?.game is some(game)
       and game.route.get(game.position)?.organ == organ
@@ -77,7 +78,8 @@ spec fn are_available(
 }
 
 // What a command does to the teams, when its sender follows the one at `own`. Only `pass` and
-// `hurry` end a round, a move is made just as it was typed, and only `start` serves a sandwich.
+// `hurry` end a round, a move is made just as it was typed, and only `start` and `start all` serve
+// a sandwich.
 spec fn has_carried_out(room: Room, now: [Team], own: Int, command: TableCommand) -> Bool {
   was = room.teams
   match command {
@@ -86,6 +88,9 @@ spec fn has_carried_out(room: Room, now: [Team], own: Int, command: TableCommand
     :add(names) => has_seated(was, now, was.size, names)
     :split(size) => is_split(now, room.students().sorted(), size)
     :start(sandwich) => keeps_all_but_game(was, now, own) and is_served(now[own], sandwich)
+    :start_all(sandwich) => have_same_seats(was, now) and every index, team in was {
+      if has_food(was, index) { now[index] == team } else { is_served(now[index], sandwich) }
+    }
     :hurry(_) | :pass => keeps_all_but_game(was, now, own)
       and was[own].game is some(before)
       and now[own].game is some(after)
@@ -113,7 +118,7 @@ spec fn has_seated(was: [Team], now: [Team], own: Int, names: [Name]) -> Bool {
     and now[own].game == was.get(own)?.game
 }
 
-spec fn is_served(team: Team, sandwich: menu.Sandwich) -> Bool {
+spec fn is_served(team: Team, sandwich: Sandwich) -> Bool {
   team.game is some(game) and rules.is_fresh(game, team.seats.size, sandwich)
 }
 
@@ -148,6 +153,19 @@ spec fn is_well_addressed(
     :seat(_) | :start(_) | :hurry(_) | :move(_) | :pass =>
       replies is [:to_followers(index, _)] and index == own
     :split(_) => replies is [:to_everyone(_)]
+    :start_all(_) => tells_those_served(replies, was.teams)
     :add(_) => replies is [:to_followers(index, _)] and index == was.teams.size
   }
+}
+
+// Each team that had no food gets news, and no other does. The last reply is for the sender.
+spec fn tells_those_served(replies: [Reply], teams: [Team]) -> Bool {
+  replies.last() is some(:to_sender(_))
+    and every reply in replies[..replies.size - 1] {
+      reply is :to_followers(index, _) and index < teams.size and not has_food(teams, index)
+    }
+    and every index in 0..teams.size {
+      has_food(teams, index)
+        or any reply in replies { reply is :to_followers(told, _) and told == index }
+    }
 }

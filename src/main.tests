@@ -391,3 +391,16 @@ test "everyone is shown `who` after a split" with scenarios {
     for name in students { expect receive(name) == shown }
   })
 }
+
+test "`start all` shows each team its own board, and tells the teacher which" with scenarios {
+  with_server(() => {
+    _ = open_table("teacher", ["ann", "ben", "cat", "dan", "eve", "fay"])
+    _ = send("teacher", "split 3")
+    for name in ["ann", "dan"] { _ = receive(name) }
+    told = send("teacher", "start all")
+    (first, second) = (receive("ann"), receive("dan"))
+    expect told == "{first}Served teams: 1 2\n"
+    expect first.starts_with("Lunch is a cheese sandwich.") and first.count("=== Round") == 1
+    expect second == first.replace("ann", "dan").replace("ben", "eve")
+  })
+}

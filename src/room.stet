@@ -6,7 +6,7 @@ import ./board
 import ./body { TeamSize, max_team_size, min_team_size }
 import ./command { Name, Refusal, TableCommand, refusal }
 import ./game
-import ./menu
+import ./menu { Sandwich }
 import ./rules
 import ./team { Team, is_split }
 
@@ -199,6 +199,10 @@ pub fn Room.run(edit self, person: Person, command: TableCommand) -> List<Reply>
       if @team(own).is_playing() { fail refusal("The last sandwich is still inside.") }
       [:to_followers(own, @teams[own].start(sandwich))]
     }
+    :start_all(sandwich) => {
+      require_teacher(person)
+      start_all(edit @teams, sandwich)
+    }
     :hurry(organ) => {
       require_teacher(person)
       @require_food(own)
@@ -303,6 +307,19 @@ fn Room.split(edit self, size: TeamSize) {
   if names.size < min_team_size { fail refusal("A team needs {min_team_size} students.") }
   @teams = team.split(names, size)
   @choices = Map()
+}
+
+fn start_all(edit teams: List<Team>, sandwich: Sandwich) -> List<Reply> {
+  if teams.all(team => team.is_playing()) { fail refusal("No team is waiting for lunch.") }
+  var replies = List<Reply>(), served = "Served teams:"
+  for index in 0..teams.size {
+    if teams[index].is_playing() { continue }
+    replies.push(:to_followers(index, teams[index].start(sandwich)))
+    served.add(" {index + 1}")
+  }
+
+  replies.push(:to_sender("{served}\n"))
+  replies
 }
 
 // What someone needs to know as they arrive.

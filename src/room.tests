@@ -283,3 +283,16 @@ test "`split` forgets the games, those who are away, and which team the teacher 
   room.enter(:student("ben"), ClientId(8))
   expect room.hear(each("teacher", "ben"), "team").contains("The mouth is ann")
 }
+
+test "`start all` serves the teams with no food inside, and is refused if there are none" {
+  var room = full_room()
+  expect room.hear("teacher", "start all") == "! No team is waiting for lunch."
+  room = room_of("a b c d e f g h i")
+  for line in ["split 3", "watch 2", "start", "hurry mouth"] { _ = room.hear("teacher", line) }
+  playing = copy room.teams[1]
+  expect room.hear("a", "start all") == "! Only the teacher can do that."
+  expect room.hear("teacher", "start all club").ends_with("\nServed teams: 1 3\n")
+  expect room.teams[1] == playing
+  expect room.hear(each("a", "g"), "look").contains("32 letters swallowed")
+  expect room.hear("teacher", "start all") == "! No team is waiting for lunch."
+}
