@@ -30,6 +30,7 @@ pub data Round { conditions: Conditions, chains: List<Chain> }
 pub data Play { position: Size, card: Enzyme, target: Int }
 
 pub type Game {
+  pub readonly sandwich: Sandwich,
   pub readonly route: List<Station>,  // Spent cards and moves are taken out of their stations.
   pub readonly position: Size = 0,  // The station with the food, or `route.size` once it has left.
   pub readonly chains: List<Chain>,
@@ -58,6 +59,7 @@ pub type Game {
   }
   claim every method { same_letters((old self).chains, @chains) }
   claim every method { @swallowed() == (old self).swallowed() }
+  claim every method { @sandwich == (old self).sandwich }
   claim every method { @route.size == (old self).route.size }
   // A round only spends the cards and moves of its own organ.
   claim every method {
@@ -90,7 +92,7 @@ pub fn Game.new(team_size: TeamSize, sandwich: Sandwich) -> Game {
   claim result.position == 0 and result.route.size == team_size
   claim rules.is_fresh(result, team_size, sandwich)
 
-  Game { route: body.route(team_size), chains: sandwich.chains() }
+  Game { sandwich, route: body.route(team_size), chains: sandwich.chains() }
 }
 
 pub fn Game.is_over(self) -> Bool { @position == @route.size }

@@ -43,6 +43,7 @@ spec fn Room.allows(self, person: Person, command: TableCommand) -> Bool {
       and every index in 0..@teams.size { not has_food(@teams, index) }
     :start(_) => is_teacher and @teams.size > 0 and not has_food(@teams, own)
     :start_all(_) => is_teacher and any index in 0..@teams.size { not has_food(@teams, index) }
+    :class => is_teacher and @teams.size > 0
     :hurry(organ) => is_teacher
       and @teams.get(own)?.game is some(game)
       and game.route.get(game.position)?.organ == organ
@@ -55,6 +56,10 @@ spec fn Room.allows(self, person: Person, command: TableCommand) -> Bool {
 
 spec fn has_food(teams: [Team], index: Int) -> Bool {
   teams.get(index)?.game is some(game) and game.position < game.route.size
+}
+
+spec fn is_last_round(teams: [Team], index: Int) -> Bool {
+  teams.get(index)?.game is some(game) and game.position == game.route.size - 1
 }
 
 spec fn has_turn(teams: [Team], index: Int, person: Person) -> Bool {
@@ -83,7 +88,7 @@ spec fn are_available(
 spec fn has_carried_out(room: Room, now: [Team], own: Int, command: TableCommand) -> Bool {
   was = room.teams
   match command {
-    :who | :team | :look | :watch(_) => now == was
+    :who | :team | :look | :watch(_) | :class => now == was
     :seat(names) => has_seated(was, now, own, names)
     :add(names) => has_seated(was, now, was.size, names)
     :split(size) => is_split(now, room.students().sorted(), size)
@@ -140,7 +145,8 @@ spec fn has_moved_followers(was: Room, now: Room, sender: Person, command: Table
   }
 }
 
-// An answer is for its sender alone, and a team's news is for that team's followers.
+// An answer is for its sender alone, and a team's news is for that team's followers. The teacher
+// is told besides when another team finishes.
 spec fn is_well_addressed(
   replies: [Reply],
   was: Room,
@@ -149,9 +155,14 @@ spec fn is_well_addressed(
 ) -> Bool {
   own = was.followed(sender)
   match command {
-    :who | :team | :look | :watch(_) => replies is [:to_sender(_)]
-    :seat(_) | :start(_) | :hurry(_) | :move(_) | :pass =>
+    :who | :team | :look | :watch(_) | :class => replies is [:to_sender(_)]
+    :seat(_) | :start(_) | :hurry(_) | :move(_) =>
       replies is [:to_followers(index, _)] and index == own
+    :pass => if is_last_round(was.teams, own) and was.followed(:teacher) != own {
+      replies is [:to_followers(index, _), :to_teacher(_)] and index == own
+    } else {
+      replies is [:to_followers(index, _)] and index == own
+    }
     :split(_) => replies is [:to_everyone(_)]
     :start_all(_) => tells_those_served(replies, was.teams)
     :add(_) => replies is [:to_followers(index, _)] and index == was.teams.size

@@ -404,3 +404,20 @@ test "`start all` shows each team its own board, and tells the teacher which" wi
     expect second == first.replace("ann", "dan").replace("ben", "eve")
   })
 }
+
+test "the teacher gets one line when a team that they aren't following finishes" with scenarios {
+  with_server(() => {
+    _ = open_table("teacher", ["ann", "ben", "cat", "dan", "eve", "fay"])
+    _ = send("teacher", "split 3\nstart all")
+    for name in ["dan", "eve", "fay"] { _ = send(name, "pass") }
+    expect receive("teacher") == "Team 2 finished: 0 of 15 letters absorbed.\n"
+    for name in ["ann", "ben", "cat"] { expect not send(name, "pass").contains("finished") }
+    seen = receive("teacher")
+    expect seen.contains("=== After lunch ===") and not seen.contains("finished")
+
+    _ = send("teacher", "start all")
+    close("teacher")
+    for name in ["dan", "eve"] { _ = send(name, "pass") }
+    expect send("fay", "pass").ends_with("The teacher can `start` another.\n")
+  })
+}

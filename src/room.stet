@@ -7,6 +7,7 @@ import ./body { TeamSize, max_team_size, min_team_size }
 import ./command { Name, Refusal, TableCommand, refusal }
 import ./game
 import ./menu { Sandwich }
+import ./progress
 import ./rules
 import ./team { Team, is_split }
 
@@ -24,11 +25,15 @@ pub fn Person.title(self) -> Text {
   }
 }
 
-pub type Reply = to_sender(Text) | to_everyone(Text) | to_followers(team: Size, news: Text)
+pub type Reply =
+  | to_sender(Text)
+  | to_teacher(Text)
+  | to_everyone(Text)
+  | to_followers(team: Size, news: Text)
 
 pub fn Reply.text(self) -> Str {
   match self {
-    :to_sender(text) | :to_everyone(text) | :to_followers(_, text) => text
+    :to_sender(text) | :to_teacher(text) | :to_everyone(text) | :to_followers(_, text) => text
   }
 }
 
@@ -203,6 +208,11 @@ pub fn Room.run(edit self, person: Person, command: TableCommand) -> List<Reply>
       require_teacher(person)
       start_all(edit @teams, sandwich)
     }
+    :class => {
+      require_teacher(person)
+      if @teams.is_empty() { fail refusal("There are no teams yet. Type `split N`.") }
+      [:to_sender(progress.class(@teams, @present))]
+    }
     :hurry(organ) => {
       require_teacher(person)
       @require_food(own)
@@ -214,7 +224,12 @@ pub fn Room.run(edit self, person: Person, command: TableCommand) -> List<Reply>
     }
     :pass => {
       @require_turn(own, person)
-      [:to_followers(own, @teams[own].pass())]
+      var replies: List<Reply> = [:to_followers(own, @teams[own].pass())]
+      if @teams[own].game is some(game) and game.is_over() and @followed(:teacher) != own {
+        replies.push(:to_teacher(progress.finish_line(own, game)))
+      }
+
+      replies
     }
   }
 }

@@ -296,3 +296,22 @@ test "`start all` serves the teams with no food inside, and is refused if there 
   expect room.hear(each("a", "g"), "look").contains("32 letters swallowed")
   expect room.hear("teacher", "start all") == "! No team is waiting for lunch."
 }
+
+test "`class` shows where each team's food is, and who has it" {
+  var room = room_of("a b c d e f g h i j")
+  expect room.hear("teacher", "class") == "! There are no teams yet. Type `split N`."
+  for line in ["split 3", "start tuna", "watch 2", "start"] { _ = room.hear("teacher", line) }
+  for line in ["acid 3", "acid 1", "pass"] { _ = room.hear("a", line) }
+  for line in ["play pepsin tuna", "pass"] { _ = room.hear("b", line) }
+  for name in ["c", "e", "f", "g"] { _ = room.hear(name, "pass") }
+  expect room.hear("a", "class") == "! Only the teacher can do that."
+  expect room.hear("teacher", "class") == """
+    Team 1: tuna, in the jejunum (d), 2 of 23 absorbed
+    Team 2: cheese, finished, 0 of 15 absorbed
+    Team 3: not started
+
+    """
+
+  room.leave(:student("d"))
+  expect room.hear("teacher", "class").contains("in the jejunum (d, away), 2 of 23")
+}

@@ -10,6 +10,7 @@ import ./menu { Sandwich }
 // A whole sandwich is in the mouth, and nothing has been spent or prepared.
 pub spec fn is_fresh(game: Game, team_size: TeamSize, sandwich: Sandwich) -> Bool {
   game.position == 0
+    and game.sandwich == sandwich
     and game.chains == sandwich.chains()
     and game.route == body.route(team_size)
     and game.prepared == game.conditions

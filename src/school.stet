@@ -202,6 +202,7 @@ fn School.tell_table(edit self, edit tx: Tx, code: Str, text: Str) {
 spec fn meant_for(reply: Reply, room: Room, sender: ClientId) -> [ClientId] {
   match reply {
     :to_sender(_) => [sender]
+    :to_teacher(_) => if room.present.get(:teacher) is some(teacher) { [teacher] } else { [] }
     :to_everyone(_) => room.present.values()
     :to_followers(team, _) => room.followers(team)
   }
@@ -215,6 +216,9 @@ fn School.deliver(edit self, edit tx: Tx, sender: ClientId, code: Str, reply: Re
 
   match reply {
     :to_sender(text) => @tell(edit tx, sender, text)
+    :to_teacher(text) => {
+      if @rooms.at(code).present.get(:teacher) is some(teacher) { @tell(edit tx, teacher, text) }
+    }
     :to_everyone(text) => @tell_table(edit tx, code, text)
     :to_followers(team, news) => {
       for id in @rooms.at(code).followers(team) { @tell(edit tx, id, news) }
