@@ -31,6 +31,7 @@ pub type TableCommand =
   | start(Sandwich)
   | start_all(Sandwich)
   | class
+  | tally
   | hurry(Organ)  // It names the organ, so that it can't cross with a `pass` and end two rounds.
   | move(Move)
   | pass
@@ -103,6 +104,7 @@ pub fn parse(line: Str) -> Command? {
     ["start", "all", sandwich] => :at_table(:start_all(parse_sandwich(sandwich)))
     ["start", sandwich] => :at_table(:start(parse_sandwich(sandwich)))
     ["class"] => :at_table(:class)
+    ["tally"] => :at_table(:tally)
     ["hurry", organ] => :at_table(:hurry(parse_organ(organ)))
     ["hurry", ..] => fail refusal("Name the organ, as in `hurry mouth`.")
     ["play", card, target] => :at_table(:move(:play(parse_card(card), target)))

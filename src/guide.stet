@@ -36,6 +36,7 @@ pub const help: Str = """
                       Serve every team that has no food inside.
     hurry ORGAN       End that organ's round for it.
     class             Show how far each team has got.
+    tally             Add up each team's latest finished game.
   The organ with the food (each is one move, except for pass):
     play CARD CHAIN   Spend a card to cut all of its links in one chain.
     acid N, base N    Lower or raise the next organ's pH by 1, 2 or 3.

@@ -44,6 +44,7 @@ spec fn Room.allows(self, person: Person, command: TableCommand) -> Bool {
     :start(_) => is_teacher and @teams.size > 0 and not has_food(@teams, own)
     :start_all(_) => is_teacher and any index in 0..@teams.size { not has_food(@teams, index) }
     :class => is_teacher and @teams.size > 0
+    :tally => is_teacher and any team in @teams { team.last_finished() is not none }
     :hurry(organ) => is_teacher
       and @teams.get(own)?.game is some(game)
       and game.route.get(game.position)?.organ == organ
@@ -88,7 +89,7 @@ spec fn are_available(
 spec fn has_carried_out(room: Room, now: [Team], own: Int, command: TableCommand) -> Bool {
   was = room.teams
   match command {
-    :who | :team | :look | :watch(_) | :class => now == was
+    :who | :team | :look | :watch(_) | :class | :tally => now == was
     :seat(names) => has_seated(was, now, own, names)
     :add(names) => has_seated(was, now, was.size, names)
     :split(size) => is_split(now, room.students().sorted(), size)
@@ -155,7 +156,7 @@ spec fn is_well_addressed(
 ) -> Bool {
   own = was.followed(sender)
   match command {
-    :who | :team | :look | :watch(_) | :class => replies is [:to_sender(_)]
+    :who | :team | :look | :watch(_) | :class | :tally => replies is [:to_sender(_)]
     :seat(_) | :start(_) | :hurry(_) | :move(_) =>
       replies is [:to_followers(index, _)] and index == own
     :pass => if is_last_round(was.teams, own) and was.followed(:teacher) != own {

@@ -421,3 +421,12 @@ test "the teacher gets one line when a team that they aren't following finishes"
     expect send("fay", "pass").ends_with("The teacher can `start` another.\n")
   })
 }
+
+test "`help` lists the commands for a whole class" with scenarios {
+  with_server(() => {
+    help = send("ann", "help")
+    for line in ["split N", "add NAME...", "watch N", "start all [SANDWICH]", "class", "tally"] {
+      expect help.contains("\n  {line}")
+    }
+  })
+}

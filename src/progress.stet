@@ -1,4 +1,6 @@
 // What the teacher reads about the whole class.
+import ./command { refusal }
+import ./enzyme { Enzyme }
 import ./game { Game }
 import ./room { ClientId, Person }
 import ./team { Team }
@@ -9,6 +11,7 @@ pub fn finish_line(index: Size, game: Game) -> Text {
 
 // A line for each team.
 pub fn class(teams: [Team], present: Map<Person, ClientId>) -> Text {
+  if teams.is_empty() { fail refusal("There are no teams yet. Type `split N`.") }
   var page = ""
   for index, team in teams { page.add("Team {index + 1}: {status(team, present)}\n") }
   page
@@ -24,4 +27,33 @@ fn status(team: Team, present: Map<Person, ClientId>) -> Text {
   }
 
   "{game.sandwich.name}, {place}, {game.count(:absorbed)} of {game.swallowed()} absorbed"
+}
+
+// Adds up each team's latest finished game, and says which cuts were missed most.
+pub fn tally(teams: [Team]) -> Text {
+  games = teams.count(team => team.last_finished() is not none)
+  if games == 0 { fail refusal("No team has finished a game yet.") }
+  absorbed = teams.sum(team => team.last_finished()?.count(:absorbed) else 0)
+  swallowed = teams.sum(team => team.last_finished()?.swallowed() else 0)
+  var page = "Games: {games}, with {absorbed} of {swallowed} letters absorbed.\n"
+
+  // The sort is stable, so ties stay in the order of `cards`.
+  for card in Enzyme.all.sorted_by(card => -teams.sum(team => missed_cuts(team, card))) {
+    missed = teams.map(team => missed_cuts(team, card))
+    if missed.sum() == 0 { continue }
+    page.add("{card.name} missed {missed.sum()}, teams:")
+    for index, links in missed {
+      if links > 0 { page.add(" {index + 1}") }
+    }
+
+    page.add("\n")
+  }
+
+  page
+}
+
+// How many of a card's links passed out uncut in the team's latest finished game.
+fn missed_cuts(team: Team, card: Enzyme) -> Int {
+  game = team.last_finished() else return 0
+  game.chains.sum(chain => chain.links.count(link => link == card.link))
 }

@@ -210,8 +210,11 @@ pub fn Room.run(edit self, person: Person, command: TableCommand) -> List<Reply>
     }
     :class => {
       require_teacher(person)
-      if @teams.is_empty() { fail refusal("There are no teams yet. Type `split N`.") }
       [:to_sender(progress.class(@teams, @present))]
+    }
+    :tally => {
+      require_teacher(person)
+      [:to_sender(progress.tally(@teams))]
     }
     :hurry(organ) => {
       require_teacher(person)

@@ -315,3 +315,29 @@ test "`class` shows where each team's food is, and who has it" {
   room.leave(:student("d"))
   expect room.hear("teacher", "class").contains("in the jejunum (d, away), 2 of 23")
 }
+
+test "`tally` counts a team's finished game until it finishes another, or the class is split" {
+  var room = room_at_lunch()
+  expect room.hear("teacher", "tally") == "! No team has finished a game yet."
+  _ = room.hear("ann", "play amylase bread")
+  for name in ["ann", "ben", "cat"] { _ = room.hear(name, "pass") }
+  expect room.hear("ann", "tally") == "! Only the teacher can do that."
+  first = """
+    Games: 1, with 0 of 15 letters absorbed.
+    maltase missed 3, teams: 1
+    peptidase missed 3, teams: 1
+    lipase missed 2, teams: 1
+    pepsin missed 1, teams: 1
+    trypsin missed 1, teams: 1
+
+    """
+  for line in ["seat fay eve dan", "start tuna", "hurry mouth", "hurry stomach"] {
+    _ = room.hear("teacher", line)
+    expect room.hear("teacher", "tally") == first
+  }
+
+  _ = room.hear("dan", "pass")
+  expect room.hear("teacher", "tally").starts_with("Games: 1, with 0 of 23 letters absorbed.\n")
+  _ = room.hear("teacher", "split 3")
+  expect room.hear("teacher", "tally") == "! No team has finished a game yet."
+}

@@ -11,10 +11,16 @@ import ./turn
 pub type Team {
   pub readonly seats: List<Name>,  // From the mouth down. A student who drops out keeps their seat.
   pub readonly game: Game? = none,  // The one in play, or else the last.
+  previous: Game? = none,  // The one before that.
 }
   claim can_be_team(@seats)
   claim if @game is some(game) and not game.is_over() { game.route.size == @seats.size }
+  claim if @previous is some(game) { game.is_over() }
   claim every method except [seat] { @seats == (old self).seats }
+  // A finished game counts for `tally` until the team finishes another.
+  claim every method {
+    @last_finished() == if @is_playing() { (old self).last_finished() } else { @game }
+  }
 
 pub spec fn can_be_team(names: [Name]) -> Bool {
   3 <= names.size <= 5 and every name in names { names.count(each => each == name) == 1 }
@@ -56,6 +62,12 @@ pub fn split(names: [Name], size: TeamSize) -> List<Team> {
 
 pub fn Team.is_playing(self) -> Bool { @game is some(game) and not game.is_over() }
 
+pub fn Team.last_finished(self) -> read Game? {
+  claim if result is some(game) { game.is_over() }
+
+  if @is_playing() { @previous } else { @game }
+}
+
 // The student whose turn it is.
 pub fn Team.player(self) -> Name {
   game = @game else panic("there's no food inside")
@@ -83,7 +95,7 @@ pub fn Team.start(edit self, sandwich: Sandwich) -> Text {
 
   game = Game.new(@seats.size, sandwich)
   news = "Lunch is a {sandwich.name} sandwich.\n{guide.goal}{board.round(game, @seats)}"
-  @game = game
+  @previous = replace(edit @game, game)
   news
 }
 
