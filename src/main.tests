@@ -430,3 +430,137 @@ test "`help` lists the commands for a whole class" with scenarios {
     }
   })
 }
+
+// The rounds in which a team of three absorbs a whole cheese sandwich.
+const winning_rounds: List<Text> = [
+  "play amylase bread\nacid 3\nacid 1\npass",
+  "play pepsin cheese\nbase 3\nbase 2\nbile\npass",
+  "play maltase bread\nplay trypsin cheese\nplay peptidase cheese\nplay lipase butter\npass",
+]
+
+fn discard_news(connections: Str) {
+  for name in connections.words() { _ = receive(name) }
+}
+
+fn expect_refusal(connection: Str, line: Str) {
+  _ = receive(connection)
+  reply = send(connection, line)
+  expect reply.starts_with("! ") and reply.count("\n") == 1
+}
+
+test "a lesson with three teams, from `split` to `resume`" with scenarios {
+  with_server(() => {
+    (code, key) = open_with_key("teacher")
+    for name in "ann ben cat dan eve fay".words() { _ = send(name, "join {code} {name}") }
+    expect send("teacher", "split 3\nstart all").ends_with("\nServed teams: 1 2\n")
+    expect_refusal("teacher", "tally")
+    discard_news("ann ben cat dan eve fay")
+    cut = send("dan", "play amylase bread")
+    expect cut.contains("S=S S=S S=S")
+    for name in ["eve", "fay"] { expect receive(name) == cut }
+    for name in ["teacher", "ann", "ben", "cat"] { expect receive(name) == "" }
+    board = send("ann", "look")
+    expect board.contains("S=S-S=S-S=S") and board.contains("(ann), at pH 7, no bile, has 4 moves.")
+
+    // Team 2 forgets the bile, and team 1 stalls.
+    _ = send("dan", "acid 3\nacid 1\npass")
+    _ = send("eve", "play pepsin cheese\nbase 3\nbase 2\npass")
+    _ = send("fay", "play maltase bread\nplay trypsin cheese\nplay peptidase cheese\npass")
+    expect receive("teacher") == "Team 2 finished: 12 of 15 letters absorbed.\n"
+    _ = send("ann", "pass")
+    close("ben")
+    expect_refusal("teacher", "split 3")
+    expect send("teacher", "class") == """
+      Team 1: cheese, in the stomach (ben, away), 0 of 15 absorbed
+      Team 2: cheese, finished, 12 of 15 absorbed
+
+      """
+
+    // Team 2's first game still counts while it plays its second.
+    expect send("teacher", "start all tuna") == "Served teams: 2\n"
+    expect_refusal("teacher", "start all tuna")
+    expect send("teacher", "hurry stomach\nhurry intestine").contains("0 absorbed, 15 passed out")
+    expect send("teacher", "class").contains("Team 2: tuna, in the mouth (dan), 0 of 23 absorbed")
+    expect send("teacher", "tally") == """
+      Games: 2, with 12 of 30 letters absorbed.
+      lipase missed 4, teams: 1 2
+      maltase missed 3, teams: 1
+      peptidase missed 3, teams: 1
+      amylase missed 2, teams: 1
+      pepsin missed 1, teams: 1
+      trypsin missed 1, teams: 1
+
+      """
+
+    // Latecomers watch, and then become team 3.
+    for name in ["gus", "hal", "ivy"] { _ = send(name, "join {code} {name}") }
+    expect send("gus", "watch 2").contains("3 tuna     P+P:P*P:P+P")
+    discard_news("dan hal")
+    move = send("dan", "acid 1")
+    expect move.contains("pH 6") and receive("gus") == move and receive("hal") == ""
+    expect_refusal("dan", "watch 1")
+    expect_refusal("hal", "watch 3")
+    expect_refusal("teacher", "add gus hal ben")
+    expect_refusal("teacher", "seat ann ben dan")
+    expect send("teacher", "add gus hal ivy\nclass").ends_with("\nTeam 3: not started\n")
+    expect send("teacher", "start club").contains("gus, your turn")
+    for name in ["dan", "hal"] { expect receive(name).contains("club") == (name == "hal") }
+    discard_news("gus")
+    expect send("dan", "acid 1").contains("pH 5") and receive("gus") == ""
+
+    _ = send("teacher", "watch 2")
+    close("teacher")
+    expect send("teacher", "resume {code} {key}\nhurry mouth").contains("eve, your turn")
+    expect send("teacher", "class") == """
+      Team 1: cheese, finished, 0 of 15 absorbed
+      Team 2: tuna, in the stomach (eve), 0 of 23 absorbed
+      Team 3: club, in the mouth (gus), 0 of 32 absorbed
+
+      """
+  })
+}
+
+test "sixty students play as twenty teams at once" with scenarios {
+  set_time_limit(120s)
+  with_server(() => {
+    names = List.filled_by(60, n => "s{n.zero_pad(2)}")
+    code = open_table("teacher", names.map(name => name[..]))
+    expect send("teacher", "split 3").count("Team ") == 20
+    close("s58")
+    expect send("late", "join {code} late").ends_with("! That table is full.\n")
+    expect send("s58", "join {code} s58").contains("s58 is here.")
+    _ = send("teacher", "start all")
+    _ = tasks.map_index(20, team => {
+      for position, round in winning_rounds { _ = send(names[team * 3 + position], round) }
+    })
+
+    seen = receive("teacher")
+    expect seen.count("Snip!") == 6 and seen.count("finished: 15 of 15 letters absorbed.") == 19
+    expect send("teacher", "tally") == "Games: 20, with 300 of 300 letters absorbed.\n"
+  })
+}
+
+test "a team's last pass and the teacher's `watch` at the same moment tell of the finish once"
+    with scenarios {
+  with_server(() => {
+    _ = open_table("teacher", ["ann", "ben", "cat", "dan", "eve", "fay"])
+    _ = send("teacher", "split 3\nstart all")
+    for name in ["dan", "eve"] { _ = send(name, "pass") }
+    (_, _, told) = simulate(
+      only: [],
+      () => tasks.all(
+        () => send("fay", "pass"),
+        () => send("ann", "pass"),
+        () => send("teacher", "watch 2"),
+      ),
+    )
+    seen = told + receive("teacher")
+    expect seen.count("=== After lunch ===") == 1
+    expect seen.contains("Team 2 finished") != seen.contains("The intestine absorbs")
+    expect send("teacher", "class") == """
+      Team 1: cheese, in the stomach (ben), 0 of 15 absorbed
+      Team 2: cheese, finished, 0 of 15 absorbed
+
+      """
+  })
+}

@@ -1,5 +1,5 @@
-// Plays the built server over real sockets: fifty tables at once, one of them full, beside a client
-// that sends a huge line and one that never reads.
+// Plays the built server over real sockets: fifty tables at once, one of them full, and a class of
+// twenty teams, beside a client that sends a huge line and one that never reads.
 import exec
 import net
 import settings
@@ -30,19 +30,25 @@ fn ask(client: net.Conn, line: Str, wanted: Str) -> Text {
   read_until(client, wanted)
 }
 
-fn play_table(port: net.Port, student_count: Int) {
-  teacher = net.connect("127.0.0.1", port)
+// Opens a table, and returns the connections of the students who then join it.
+fn fill_table(port: net.Port, teacher: net.Conn, names: [Text]) -> List<net.Conn> {
   opened = ask(teacher, "open", " is open.")
   code = (opened.cut_text("Table ").1 else panic("no code")).cut(' ').0
 
   var students = List<net.Conn>()
-  for index in 0..student_count {
-    name = team.get(index) else "watcher{index}"
+  for name in names {
     student = net.connect("127.0.0.1", port)
     _ = ask(student, "join {code} {name}", "{name} is here.")
     students.push(student)
   }
 
+  students
+}
+
+fn play_table(port: net.Port, student_count: Int) {
+  teacher = net.connect("127.0.0.1", port)
+  names = List.filled_by(student_count, index => team.get(index) else "watcher{index}")
+  students = fill_table(port, teacher, names)
   _ = ask(teacher, "seat {team.join(" ")}\nstart club", "Round 1")
   for index, round in winning_rounds {
     _ = read_until(students[index], "{team[index]}, your turn")
@@ -52,6 +58,21 @@ fn play_table(port: net.Port, student_count: Int) {
   for student in students {
     _ = read_until(student, "0 inside, 32 absorbed, 0 passed out")
   }
+}
+
+// The largest class, with the longest names and the largest sandwich.
+fn play_class(port: net.Port) {
+  teacher = net.connect("127.0.0.1", port)
+  names = List.filled_by(60, index => index.zero_pad(16))
+  students = fill_table(port, teacher, names)
+  _ = ask(teacher, "split 3\nstart all club", " 19 20\r\n")
+  _ = tasks.map_index(60, index => {
+    _ = read_until(students[index], "{names[index]}, your turn")
+    _ = ask(students[index], winning_rounds[index % 3], "0 inside, 32 absorbed, 0 passed out")
+  })
+
+  _ = ask(teacher, "class", "Team 20: club, finished, 32 of 32 absorbed")
+  _ = ask(teacher, "start all\ntally", "Games: 20, with 640 of 640 letters absorbed.")
 }
 
 fn main() {
@@ -69,7 +90,10 @@ fn main() {
     _ = ask(noisy, "x".repeat(10 << 20) + "\ncards", "lipase")
 
     played = tasks.within(60s, () => {
-      tasks.map_index(50, index => play_table(port, if index == 0 { 60 } else { 3 }))
+      tasks.all(
+        () => tasks.map_index(50, index => play_table(port, if index == 0 { 60 } else { 3 })),
+        () => play_class(port),
+      )
     })
 
     if played is not :whole(_) { panic("the games took too long") }
