@@ -6,15 +6,6 @@ spec fn is_seated(teams: [Team], name: Name) -> Bool {
   any team in teams { team.seats.has(name) }
 }
 
-// No two teams share a student. Team's own claim rules out two seats in one team.
-spec fn has_one_seat_each(teams: [Team]) -> Bool {
-  every a, first in teams {
-    every b, second in teams {
-      every name in first.seats { a == b or not second.seats.has(name) }
-    }
-  }
-}
-
 spec fn have_same_seats(was: [Team], now: [Team]) -> Bool {
   now.size == was.size and every index, team in was { now[index].seats == team.seats }
 }
@@ -29,18 +20,9 @@ spec fn Room.allows(self, person: Person, command: TableCommand) -> Bool {
     :look => @teams.get(own)?.game is not none
     :watch(number) => 1 <= number <= @teams.size
       and (number - 1 == own or not (person is :student(name) and is_seated(@teams, name)))
-    :seat(names) => is_teacher
-      and are_available(names, @present, @teams, own)
-      and if has_food(@teams, own) {
-        names.size == @teams[own].seats.size
-      } else {
-        3 <= names.size <= 5
-      }
-    :add(names) =>
-      is_teacher and 3 <= names.size <= 5 and are_available(names, @present, @teams, @teams.size)
-    :split(_) => is_teacher
-      and @students().size >= 3
-      and every index in 0..@teams.size { not has_food(@teams, index) }
+    :seat(names) => is_teacher and may_seat(self, own, names)
+    :add(names) => is_teacher and may_seat(self, @teams.size, names)
+    :split(_) => is_teacher and may_split(self)
     :start(_) => is_teacher and @teams.size > 0 and not has_food(@teams, own)
     :start_all(_) => is_teacher and any index in 0..@teams.size { not has_food(@teams, index) }
     :class => is_teacher and @teams.size > 0
@@ -53,6 +35,20 @@ spec fn Room.allows(self, person: Person, command: TableCommand) -> Bool {
       and rules.may_move(game, move)
     :pass => has_turn(@teams, own, person)
   }
+}
+
+spec fn may_seat(room: Room, index: Int, names: [Name]) -> Bool {
+  are_available(names, room.present, room.teams, index)
+    and if has_food(room.teams, index) {
+      names.size == room.teams[index].seats.size
+    } else {
+      3 <= names.size <= 5
+    }
+}
+
+spec fn may_split(room: Room) -> Bool {
+  room.students().size >= 3
+    and every index in 0..room.teams.size { not has_food(room.teams, index) }
 }
 
 spec fn has_food(teams: [Team], index: Int) -> Bool {
@@ -94,9 +90,7 @@ spec fn has_carried_out(room: Room, now: [Team], own: Int, command: TableCommand
     :add(names) => has_seated(was, now, was.size, names)
     :split(size) => is_split(now, room.students().sorted(), size)
     :start(sandwich) => keeps_all_but_game(was, now, own) and is_served(now[own], sandwich)
-    :start_all(sandwich) => have_same_seats(was, now) and every index, team in was {
-      if has_food(was, index) { now[index] == team } else { is_served(now[index], sandwich) }
-    }
+    :start_all(sandwich) => has_served_all(was, now, sandwich)
     :hurry(_) | :pass => keeps_all_but_game(was, now, own)
       and was[own].game is some(before)
       and now[own].game is some(after)
@@ -122,6 +116,12 @@ spec fn has_seated(was: [Team], now: [Team], own: Int, names: [Name]) -> Bool {
     and keeps_other_teams(was, now, own)
     and now[own].seats == names
     and now[own].game == was.get(own)?.game
+}
+
+spec fn has_served_all(was: [Team], now: [Team], sandwich: Sandwich) -> Bool {
+  have_same_seats(was, now) and every index, team in was {
+    if has_food(was, index) { now[index] == team } else { is_served(now[index], sandwich) }
+  }
 }
 
 spec fn is_served(team: Team, sandwich: Sandwich) -> Bool {

@@ -9,7 +9,7 @@ import ./game
 import ./menu { Sandwich }
 import ./progress
 import ./rules
-import ./team { Team, is_split }
+import ./team { Team, has_one_seat_each, is_split }
 
 // Five play, and the rest of a class can watch.
 pub const max_students = 60
@@ -68,11 +68,19 @@ fn Room.students(self) -> List<Name> {
 }
 
 // The index of the team in which a student has a seat.
-fn find_team(teams: [Team], name: Name) -> Size? { teams.find_where(team => team.seats.has(name)) }
+fn find_team(teams: [Team], name: Name) -> Size? {
+  claim (result is not none) == is_seated(teams, name)
+
+  teams.find_where(team => team.seats.has(name))
+}
 
 fn Room.seat_count(self) -> Int { @teams.sum(team => team.seats.size) }
 
-fn Room.watchers(self) -> List<Name> { @students().filter(name => find_team(@teams, name) is none) }
+fn Room.watchers(self) -> List<Name> {
+  claim result.size == @students().count(name => not is_seated(@teams, name))
+
+  @students().filter(name => find_team(@teams, name) is none)
+}
 
 // The index of the team that someone follows. It's 0 at a table that has no team yet.
 fn Room.followed(self, person: Person) -> Size {
@@ -104,12 +112,12 @@ pub fn Room.enter(edit self, person: Person, id: ClientId) {
   // Nobody takes the place of someone who's still here.
   claim if (old @present).has(person) { fails }
 
-  // The teacher and those with seats can always come back, and nobody else is turned away while
-  // there's room both for them and for every seat.
-  claim if fails and not (old @present).has(person) {
-    person is :student(name)
-      and not is_seated(@teams, name)
-      and @students().size + @seat_count() >= 60
+  // The teacher and those with seats can always come back. Anyone else is turned away just when
+  // every team's seats and the students who have none fill the sixty places.
+  spec places_taken = (old @teams).sum(team => team.seats.size)
+    + (old self).students().count(name => not is_seated(old @teams, name))
+  claim if not (old @present).has(person) {
+    fails == (person is :student(name) and not is_seated(@teams, name) and places_taken >= 60)
   }
 
   claim every each: Person {
@@ -165,6 +173,11 @@ pub fn Room.run(edit self, person: Person, command: TableCommand) -> List<Reply>
         and now.route == was.route
         and (person == :teacher or now == was)
     }
+  }
+
+  // The harm: a student changes a game that isn't their own team's.
+  claim every index, team in old @teams {
+    if person is :student(name) and not team.seats.has(name) { @teams.get(index) == team }
   }
 
   claim person == :teacher or have_same_seats(old @teams, @teams)
@@ -274,6 +287,20 @@ fn Room.watch(edit self, person: Person, number: Int) -> Text {
 
 // Seats the team at `index`, or a new team if that's just past the last.
 fn Room.seat(edit self, index: Size, names: [Name]) {
+  require index <= @teams.size
+  claim succeeds == may_seat(old self, index, names)
+  claim if fails { identical(self, old self) }
+  claim if succeeds { has_seated(old @teams, @teams, index, names) }
+  claim if succeeds {
+    every person: Person {
+      if person is :student(name) and names.has(name) {
+        @followed(person) == index
+      } else if person == :teacher or @present.has(person) {
+        @followed(person) == (old self).followed(person)
+      }
+    }
+  }
+
   if not min_team_size <= names.size <= max_team_size {
     example = if index > 0 and index == @teams.size { "add" } else { "seat" }
     fail refusal("Seat {min_team_size} to {max_team_size} students, as in `{example} ann ben cat`.")
@@ -292,6 +319,7 @@ fn Room.seat(edit self, index: Size, names: [Name]) {
 // This and the next aren't given the whole Room, so that privacy.stet needn't look inside their
 // loops.
 fn require_available(names: [Name], present: Map<Person, ClientId>, teams: [Team], index: Size) {
+  proved require has_one_seat_each(teams)
   claim succeeds == are_available(names, present, teams, index)
 
   for name in names {
@@ -311,12 +339,23 @@ fn keep_following(
   present: Map<Person, ClientId>,
   index: Size,
 ) {
+  claim every person: Person {
+    is_kept = person is :student(name) and players.has(name) and present.has(person)
+    choices.get(person) == if is_kept { index } else { (old choices).get(person) }
+  }
+
   for name in players {
     if present.has(:student(name)) { choices[:student(name)] = index }
   }
 }
 
 fn Room.split(edit self, size: TeamSize) {
+  claim succeeds == may_split(old self)
+  claim if fails { identical(self, old self) }
+  claim if succeeds {
+    is_split(@teams, (old self).students().sorted(), size) and @choices.is_empty()
+  }
+
   if @teams.find_where(team => team.is_playing()) is some(index) {
     fail refusal("Team {index + 1} still has food inside.")
   }
@@ -328,6 +367,11 @@ fn Room.split(edit self, size: TeamSize) {
 }
 
 fn start_all(edit teams: List<Team>, sandwich: Sandwich) -> List<Reply> {
+  claim succeeds == any index in 0..(old teams).size { not has_food(old teams, index) }
+  claim if fails { identical(teams, old teams) }
+  claim if succeeds { has_served_all(old teams, teams, sandwich) }
+  claim if succeeds { tells_those_served(result, old teams) }
+
   if teams.all(team => team.is_playing()) { fail refusal("No team is waiting for lunch.") }
   var replies = List<Reply>(), served = "Served teams:"
   for index in 0..teams.size {

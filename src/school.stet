@@ -85,9 +85,8 @@ pub fn School.run(edit self, edit tx: Tx, id: ClientId, command: Command) {
 
   // Each of its replies is passed on whole, at that table.
   claim after Room.run returned replies {
-    (old @clients).get(id)?.membership is some(own) and every reply in replies {
-      School.deliver(sender: id, code: own.code, reply: reply) called
-    }
+    (old @clients).get(id)?.membership is some(own)
+      and School.deliver_all(sender: id, code: own.code, replies: replies) called
   }
 
   // Someone is only let in as a teacher by opening a table, or with that table's own key.
@@ -125,7 +124,7 @@ pub fn School.run(edit self, edit tx: Tx, id: ClientId, command: Command) {
       Membership { code, person } = copy @clients.at(id).membership
         else fail refusal("You aren't at a table. Type `join CODE NAME`, or `open` to teach.")
       replies = @rooms.at_to_edit(code).run(person, table_command)
-      for reply in replies { @deliver(edit tx, id, code, reply) }
+      @deliver_all(edit tx, id, code, replies)
     }
     :quit => @dismiss(edit tx, id, "Goodbye.\n")
   }
@@ -199,6 +198,14 @@ fn School.tell_table(edit self, edit tx: Tx, code: Str, text: Str) {
   for id in @rooms.at(code).present.values() { @tell(edit tx, id, text) }
 }
 
+fn School.deliver_all(edit self, edit tx: Tx, sender: ClientId, code: Str, replies: [Reply]) {
+  claim every reply in replies {
+    School.deliver(sender: sender, code: code, reply: reply) called
+  }
+
+  for reply in replies { @deliver(edit tx, sender, code, reply) }
+}
+
 spec fn meant_for(reply: Reply, room: Room, sender: ClientId) -> [ClientId] {
   match reply {
     :to_sender(_) => [sender]
@@ -209,6 +216,8 @@ spec fn meant_for(reply: Reply, room: Room, sender: ClientId) -> [ClientId] {
 }
 
 fn School.deliver(edit self, edit tx: Tx, sender: ClientId, code: Str, reply: Reply) {
+  require @rooms.has(code)
+
   // A reply goes to all that it's meant for, and to nobody else.
   spec listeners = meant_for(reply, (old @rooms).at(code), sender)
   claim every listener in listeners { School.tell(id: listener, text: reply.text()) called }

@@ -26,6 +26,15 @@ pub spec fn can_be_team(names: [Name]) -> Bool {
   3 <= names.size <= 5 and every name in names { names.count(each => each == name) == 1 }
 }
 
+// No two teams share a student. Team's own claim rules out two seats in one team.
+pub spec fn has_one_seat_each(teams: [Team]) -> Bool {
+  every a, first in teams {
+    every b, second in teams {
+      every name in first.seats { a == b or not second.seats.has(name) }
+    }
+  }
+}
+
 pub fn Team.new(names: [Name]) -> Team {
   proved require can_be_team(names)
 
@@ -47,14 +56,34 @@ pub spec fn is_split(teams: [Team], names: [Name], size: Int) -> Bool {
 // Makes teams of about `size`, the larger ones first, and fills their seats in the order given.
 pub fn split(names: [Name], size: TeamSize) -> List<Team> {
   require names.size >= min_team_size
+  proved require names.all_distinct(name => name)
   claim is_split(result, names, size)
+  claim has_one_seat_each(result)
 
   count = min(names.size.ceil_div(size), names.size / min_team_size)
+  (smaller_size, larger_count) = (names.size / count, names.size % count)
+  prove 3 * count <= names.size <= 5 * count
+  prove 3 <= smaller_size <= 5 and (larger_count == 0 or smaller_size < 5)
   var teams = List<Team>(), seated = 0
   for index in 0..count {
-    seat_count = names.size / count + if index < names.size % count { 1 } else { 0 }
-    teams.push(Team(names[seated..seated + seat_count]))
-    seated += seat_count
+    invariant teams.size == index and seated == index * smaller_size + min(index, larger_count)
+    invariant 0 <= seated <= names.size
+    invariant teams.flat_map(team => team.seats) == names[..seated]
+    invariant every at, team in teams {
+      team.game is none and team.seats.size == smaller_size + Int(at < larger_count)
+    }
+
+    invariant every team in teams {
+      every name in team.seats { names[..seated].has(name) }
+    }
+
+    invariant has_one_seat_each(teams)
+
+    seats = names[seated..seated + smaller_size + Int(index < larger_count)]
+    prove every name in seats { not names[..seated].has(name) }
+    prove seats.all_distinct(name => name)
+    teams.push(Team(seats))
+    seated += seats.size
   }
 
   teams
