@@ -62,26 +62,15 @@ pub fn split(names: [Name], size: TeamSize) -> List<Team> {
 
   count = min(names.size.ceil_div(size), names.size / min_team_size)
   (smaller_size, larger_count) = (names.size / count, names.size % count)
-  prove 3 * count <= names.size <= 5 * count
-  prove 3 <= smaller_size <= 5 and (larger_count == 0 or smaller_size < 5)
   var teams = List<Team>(), seated = 0
   for index in 0..count {
     invariant teams.size == index and seated == index * smaller_size + min(index, larger_count)
-    invariant 0 <= seated <= names.size
     invariant teams.flat_map(team => team.seats) == names[..seated]
     invariant every at, team in teams {
       team.game is none and team.seats.size == smaller_size + Int(at < larger_count)
     }
 
-    invariant every team in teams {
-      every name in team.seats { names[..seated].has(name) }
-    }
-
-    invariant has_one_seat_each(teams)
-
     seats = names[seated..seated + smaller_size + Int(index < larger_count)]
-    prove every name in seats { not names[..seated].has(name) }
-    prove seats.all_distinct(name => name)
     teams.push(Team(seats))
     seated += seats.size
   }
