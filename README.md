@@ -16,7 +16,7 @@ saved, and anyone with a table's code can join it, so keep it on the school's ne
 
 ## A game
 
-The teacher opens a table, with one connection for each team, and reads out its code.
+The teacher opens a table, and reads out its code.
 
     teacher  open                    Table bcdfg is open.
     ann      join bcdfg ann
@@ -44,6 +44,29 @@ The report ends with:
       3 butter   F~F~F
                   ^ ^
         ~ lipase in the intestine: it needs bile to break up the fat
+
+## A whole class
+
+One table holds up to sixty students, in teams that each have their own game.
+
+| Command | What it does |
+|-|-|
+| `split N` | Replaces all teams with new ones of about N (3 to 5), in order of name. |
+| `add NAME...` | Seats three to five students as a new team, even while others play. |
+| `start all [SANDWICH]` | Serves every team that has no food inside. |
+| `watch N` | Follows team N. It's the only one of these that students can use. |
+| `class` | Shows how far each team has got. |
+| `tally` | Adds up each team's latest finished game, and lists the cuts that were missed. |
+
+A seated student follows their own team, and everyone else follows team 1 until they `watch` another.
+You only hear the news of the team that you follow, and `seat`, `start`, `hurry`, `team` and `look`
+are about that team. The teacher also gets a line when another team finishes.
+
+    class    Team 1: tuna, in the stomach (ben, away), 0 of 23 absorbed
+             Team 2: cheese, finished, 12 of 15 absorbed
+             Team 3: not started
+    tally    Games: 2, with 24 of 30 letters absorbed.
+             lipase missed 4, teams: 1 2
 
 ## The rules
 
@@ -80,7 +103,15 @@ sending.
 - No letter appears, vanishes or changes its food. The counts of those inside, absorbed and passed
   out add up to those swallowed, and none is inside once the game is over.
 - Only `pass` and `hurry` move the food, and just one organ onward. `seat` leaves the game as it is,
-  and `start` serves the sandwich that was asked for, only when none is inside.
+  and `start` serves the sandwich that was asked for, only when none is inside. `start all` does
+  that for every team with no food, and leaves the others alone.
+- No student has two seats. A student can't change a team that isn't theirs, and the teacher's
+  `seat`, `start` and `hurry` change only the team that they follow. `add` changes no earlier team.
+- `split` seats just the students who are here, in order of name, in the right number of teams.
+  Sizes differ by one at most, the larger first. It's refused while any team has food inside.
+- A seated student follows their own team. Otherwise no command changes the team that someone at the
+  table follows, except their own `watch`, or for the teacher, `add` and `split`. Which team someone
+  without a seat follows when they arrive is only tested.
 - Only a letter with no links left is absorbed, and never by the mouth or the stomach.
 - Only the student seated at the organ with the food can spend cards or moves, and only that
   organ's. Only that student or the teacher can end the round, and only the teacher changes seats.
@@ -88,10 +119,13 @@ sending.
 - A table refuses a command just when it's illegal, so never a legal move, and a refusal changes
   nothing there.
 - A command goes to its sender's own table, in the sender's own name. The reply to a move, `pass`,
-  `hurry`, `seat` or `start` is handed over for everyone at that table. What it says is only tested.
+  `hurry`, `seat`, `add` or `start` is handed over for all who follow that team, and nobody else.
+  The teacher is handed a line of their own when a team that they aren't following finishes. What
+  the replies say is only tested.
 - Someone is only let in as a table's teacher by opening it or by giving its key. That a connection
   then stays the person it came in as is only tested.
-- A table is never too full for its teacher, or for a student who has a seat.
+- A table is never too full for its teacher, or for a student who has a seat. It's full for anyone
+  else just when all its teams' seats and its watchers come to sixty.
 - A table's greetings, replies and refusals are the same whatever its key is. `open` and `resume`
   handle the key outside the table, and that they show it to nobody else is only tested.
 - Every team is dealt every kind of card. For each uncut link, the reasons worked out for an organ
@@ -105,15 +139,17 @@ sending.
 - What's in each sandwich, and that a team of each size can absorb all of it.
 - That the report marks each uncut link, and words its reasons for each organ that was dealt the
   card. The reports of 2,000 random games are compared with a separate model.
+- That `class`, `tally` and the line for a finished team agree with the teams' own reports. Random
+  lessons are compared with a separate model, which also says who hears each reply.
 - Reading commands, and the wording of all else that's shown, including why a card was wasted.
-- That news arrives on each connection at its table and no other, and that only the sender gets an
-  answer or a refusal.
+- That news arrives on each connection that it's meant for and no other, and that only the sender
+  gets an answer or a refusal.
 - That only the reply to `open` shows the key. Generated sessions are run with two different keys,
   and all that anyone is told is compared. Timing isn't checked.
-- That connections and tables agree on who is where, coming back after being cut off, the limit of
-  sixty students, and closing deserted tables.
+- That connections and tables agree on who is where, coming back after being cut off, and closing
+  deserted tables.
 - Clients that act at once, send huge lines or pause within one, a table full of watchers who stop
-  reading, and fifty games at a time.
+  reading, fifty tables at a time, and twenty teams at one table.
 
 ## What's checked as it runs
 

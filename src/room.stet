@@ -41,7 +41,7 @@ pub type Room {
   teacher_key: Text,
   pub readonly present: Map<Person, ClientId> = Map(),
   teams: List<Team> = [],  // Team 1 is at index 0.
-  // The team that each follows while they have no seat, if it isn't the first by default. A
+  // The team that someone follows while they have no seat. With no entry, that's team 1. A
   // student's entry goes when they leave, and the teacher's stays.
   choices: Map<Person, Size> = Map(),
 }
