@@ -1,8 +1,9 @@
 # Notes
 
 ## Open questions
-- May a seated student `watch` their own team? The ticket only refuses another team. It's allowed,
-  and answers as anyone's `watch` does. The alternative is to refuse every `watch` from a seat.
+- Should `undo` take back a `pass`? The ticket says "the last thing that was done", but SPEC.md says
+  that food never moves back (rule 3), and the ticket doesn't lift that. So `undo` is refused after
+  a `pass`, even the one that ends the game. To allow it, rule 3 would need an exception.
 
 ## Rules that always hold
 1. An enzyme cuts only its own kind of link, and only at an acidity it tolerates.
@@ -21,6 +22,9 @@
 14. No student ever has two seats, and nothing done in one team changes another team's game.
 15. The teacher is sent every move of the team that they follow, and none of any other.
 16. The numbers in `class` and `tally` agree with the teams' own reports.
+17. Apart from the used `undo`, a game plays on, and is reported and tallied, as if what was taken
+    back had never been done.
+18. Nobody can take back what another organ did.
 
 ## Other rules
 - A card that can't work is wasted, not refused, and its team is told why.
@@ -32,6 +36,10 @@
   is the whole small intestine.
 - An illegal move costs nothing: a card that isn't held, a chain that doesn't exist, a pH outside 1
   to 9, bile for the stomach or for an organ that has it, or any preparing by the last organ.
+- `undo` takes back the last `play`, `acid`, `base` or `bile` of the organ that has the food. Once
+  `pass` or `hurry` has ended a round, nothing in it can be taken back.
+- Each organ has one `undo` in a game. `seat` hands it over with the organ, used or not, and the new
+  player may take back the old one's move.
 - A round has no timer, and doesn't end by itself when the moves run out.
 - `start` alone serves the cheese sandwich.
 - The report names organs, and not students.
@@ -56,7 +64,8 @@
 - A seated student follows their own team. Everyone else follows team 1 on opening or joining, and
   after `split`. The teacher follows a team that they `add`, and `resume` keeps their choice. A
   student who loses a seat by `seat` goes on following that team, until they leave or `watch`.
-- `watch N` answers as `look` does, or as `team` does if that team has had no lunch.
+- `watch N` answers as `look` does, or as `team` does if that team has had no lunch. A seated
+  student may `watch` their own team, and no other.
 - A team's news, which includes the reply to `seat` or `add`, goes only to its followers. Arrivals,
   departures and the `who` after `split` go to the whole table.
 - The teacher gets one line when a team that they aren't following finishes. It isn't kept for a
