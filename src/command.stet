@@ -34,6 +34,7 @@ pub type TableCommand =
   | tally
   | hurry(Organ)  // It names the organ, so that it can't cross with a `pass` and end two rounds.
   | move(Move)
+  | undo
   | pass
 
 pub type Move = play(card: Enzyme, target: Text) | prepare(Preparation)
@@ -112,6 +113,7 @@ pub fn parse(line: Str) -> Command? {
     ["acid", ..] => :at_table(:move(:prepare(:acid(parse_dose(words[1..])))))
     ["base", ..] => :at_table(:move(:prepare(:base(parse_dose(words[1..])))))
     ["bile"] => :at_table(:move(:prepare(:bile)))
+    ["undo"] => :at_table(:undo)
     ["pass"] => :at_table(:pass)
     ["quit"] => :quit
     else => fail refusal("That isn't a command. Type `help`.")

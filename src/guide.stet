@@ -37,10 +37,11 @@ pub const help: Str = """
     hurry ORGAN       End that organ's round for it.
     class             Show how far each team has got.
     tally             Add up each team's latest finished game.
-  The organ with the food (each is one move, except for pass):
+  The organ with the food (each is one move, except for undo and pass):
     play CARD CHAIN   Spend a card to cut all of its links in one chain.
     acid N, base N    Lower or raise the next organ's pH by 1, 2 or 3.
     bile              Send bile to the next organ.
+    undo              Take back your last move, once a game. A pass is final.
     pass              End your round. Its pH and bile carry on down.
 
   """

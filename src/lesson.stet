@@ -33,6 +33,7 @@ spec fn Room.allows(self, person: Person, command: TableCommand) -> Bool {
     :move(move) => has_turn(@teams, own, person)
       and @teams[own].game is some(game)
       and rules.may_move(game, move)
+    :undo => has_turn(@teams, own, person) and @teams[own].undo is :ready(_, _)
     :pass => has_turn(@teams, own, person)
   }
 }
@@ -99,6 +100,10 @@ spec fn has_carried_out(room: Room, now: [Team], own: Int, command: TableCommand
       and was[own].game is some(before)
       and now[own].game is some(after)
       and rules.has_moved(before, after, move)
+    :undo => keeps_all_but_game(was, now, own)
+      and was[own].undo is :ready(_, before)
+      and now[own].game == before.value
+      and now[own].undo is :used
   }
 }
 
@@ -157,7 +162,7 @@ spec fn is_well_addressed(
   own = was.followed(sender)
   match command {
     :who | :team | :look | :watch(_) | :class | :tally => replies is [:to_sender(_)]
-    :seat(_) | :start(_) | :hurry(_) | :move(_) =>
+    :seat(_) | :start(_) | :hurry(_) | :move(_) | :undo =>
       replies is [:to_followers(index, _)] and index == own
     :pass => if is_last_round(was.teams, own) and was.followed(:teacher) != own {
       replies is [:to_followers(index, _), :to_teacher(_)] and index == own

@@ -238,6 +238,10 @@ pub fn Room.run(edit self, person: Person, command: TableCommand) -> List<Reply>
       @require_turn(own, person)
       [:to_followers(own, @teams[own].make_move(move))]
     }
+    :undo => {
+      @require_own_round(own, person)
+      [:to_followers(own, @teams[own].take_back())]
+    }
     :pass => {
       @require_turn(own, person)
       var replies: List<Reply> = [:to_followers(own, @teams[own].pass())]
@@ -268,6 +272,17 @@ fn Room.require_turn(self, index: Size, person: Person) {
   @require_food(index)
   player = @teams[index].player()
   if person != :student(player) { fail refusal("It's {player}'s turn.") }
+}
+
+// This is the rule of `require_turn`, with reasons that suit `undo`.
+fn Room.require_own_round(self, index: Size, person: Person) {
+  if not (person is :student(name) and find_team(@teams, name) is not none) {
+    fail refusal("Only a student with a seat can take back a move.")
+  }
+
+  if not @is_playing(index) or person != :student(@teams[index].player()) {
+    fail refusal("There's nothing to take back. `undo` only works while your organ has the food.")
+  }
 }
 
 fn Room.team(self, index: Size) -> read Team {

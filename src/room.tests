@@ -341,3 +341,81 @@ test "`tally` counts a team's finished game until it finishes another, or the cl
   _ = room.hear("teacher", "split 3")
   expect room.hear("teacher", "tally") == "! No team has finished a game yet."
 }
+
+const no_move_yet: Str = "! There's nothing to take back. Your organ hasn't made a move."
+
+const not_own_round: Str =
+  "! There's nothing to take back. `undo` only works while your organ has the food."
+
+const already_used: Str = "! Your organ has used its one `undo` for this game."
+
+test "`undo` names the move, shows the board, and leaves the game just as it was" {
+  var room = room_at_lunch()
+  for line in ["acid 3", "acid 1", "pass"] { _ = room.hear("ann", line) }
+  (typed, shown) = each(
+    ("PLAY Pepsin 2", "play pepsin cheese"),
+    ("play pepsin butter", "play pepsin butter"),
+    ("acid 01", "acid 1"),
+    ("base 2", "base 2"),
+    ("bile", "bile"),
+  )
+  (before, board) = (copy room.teams[0].game, room.hear("ben", "look"))
+  expect room.hear("ben", typed).ends_with("4 moves left.\n")
+  expect room.hear("ben", "undo") == "The stomach takes back: {shown}\n{board}"
+  expect room.teams[0].game == before
+}
+
+test "a refused `undo` gives its reason, and doesn't use it up" {
+  var room = full_room()
+  unseated = each("teacher", "fay")
+  expect room.hear(unseated, "undo") == "! Only a student with a seat can take back a move."
+  _ = room.hear("teacher", "seat ann ben cat")
+  expect room.hear("ann", "undo") == not_own_round
+  _ = room.hear("teacher", "start")
+  expect room.hear("ann", "bile").starts_with("!")
+  expect room.hear("ann", "undo") == no_move_yet
+  _ = room.hear("ann", "acid 1")
+  expect room.hear(unseated, "undo") == "! Only a student with a seat can take back a move."
+  expect room.hear("ben", "undo") == not_own_round
+  expect room.hear("ann", "undo 2") == "! That isn't a command. Type `help`."
+  expect room.hear("ann", "undo").starts_with("The mouth takes back: acid 1\n")
+  expect room.hear("ann", "undo") == already_used
+}
+
+test "`undo` never brings the food back, or reaches into a round that has ended" {
+  var room = room_at_lunch()
+  is_hurried = each(false, true)
+  for (player, organ, card) in [
+    ("ann", "mouth", "amylase"),
+    ("ben", "stomach", "pepsin"),
+    ("cat", "intestine", "lipase"),
+  ] {
+    expect room.hear(player, "undo") == no_move_yet
+    expect room.hear(player, "play {card} 1").starts_with("The {organ} plays")
+    _ = if is_hurried { room.hear("teacher", "hurry {organ}") } else { room.hear(player, "pass") }
+    expect room.hear(player, "undo") == not_own_round
+  }
+
+  expect room.hear("cat", "look").contains("=== After lunch ===")
+}
+
+test "a used `undo` stays with its organ, and not with the student" {
+  var room = room_at_lunch()
+  for line in ["acid 1", "undo"] { _ = room.hear("ann", line) }
+  _ = room.hear("teacher", "seat dan ann cat")
+  _ = room.hear("dan", "acid 2")
+  expect room.hear("dan", "undo") == already_used
+  _ = room.hear("dan", "pass")
+  _ = room.hear("ann", "bile")
+  expect room.hear("ann", "undo").starts_with("The stomach takes back: bile\n")
+}
+
+test "dropping out neither loses an `undo` nor earns another" {
+  var room = room_at_lunch()
+  for reply in ["The mouth takes back: acid 1\n", already_used] {
+    _ = room.hear("ann", "acid 1")
+    room.leave(:student("ann"))
+    room.enter(:student("ann"), ClientId(7))
+    expect room.hear("ann", "undo").starts_with(reply)
+  }
+}

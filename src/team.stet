@@ -8,10 +8,18 @@ import ./menu { Sandwich }
 import ./report
 import ./turn
 
+// The one `undo` of the organ that has the food. Food never moves back, so an organ can only use
+// its own during its round, and the earlier organs' needn't be kept.
+pub type Undo =
+  | no_move_yet
+  | ready(move: Move, before: Frozen<Game>)  // Frozen, since each command copies its whole table.
+  | used
+
 pub type Team {
   pub readonly seats: List<Name>,  // From the mouth down. A student who drops out keeps their seat.
   pub readonly game: Game? = none,  // The one in play, or else the last.
   previous: Game? = none,  // The one before that.
+  pub readonly undo: Undo = :no_move_yet,
 }
   claim can_be_team(@seats)
   claim if @game is some(game) and not game.is_over() { game.route.size == @seats.size }
@@ -119,12 +127,30 @@ pub fn Team.start(edit self, sandwich: Sandwich) -> Text {
 
 pub fn Team.make_move(edit self, move: Move) -> Text {
   edit game = @game else panic("there's no food inside")
-  turn.make_move(edit game, move)
+  before = Frozen.of(game)
+  story = turn.make_move(edit game, move)
+  if @undo is not :used { @undo = :ready(move, before) }
+  story
+}
+
+pub fn Team.take_back(edit self) -> Text {
+  match @undo {
+    :no_move_yet => fail refusal("There's nothing to take back. Your organ hasn't made a move.")
+    :used => fail refusal("Your organ has used its one `undo` for this game.")
+    :ready(move, before) => {
+      story = "The {before.station().organ.name} takes back: {turn.move_text(before.value, move)}\n"
+      news = story + page(before.value, @seats)
+      @game = before.value
+      @undo = :used
+      news
+    }
+  }
 }
 
 pub fn Team.pass(edit self) -> Text {
   edit game = @game else panic("there's no food inside")
   story = turn.pass(edit game)
+  @undo = :no_move_yet
   story + page(game, @seats)
 }
 

@@ -42,6 +42,19 @@ pub fn make_move(edit game: Game, move: Move) -> Text {
   "The {organ.name} {story}  {board.moves_text(game.station())} left.\n"
 }
 
+// A legal move as a player would type it, with its chain given by name.
+pub fn move_text(game: Game, move: Move) -> Text {
+  match move {
+    :play(card, target) => {
+      index = find_chain(game, target) catch _ { panic("the move names no chain") }
+      "play {card.name} {game.chains[index].name}"
+    }
+    :prepare(:acid(dose)) => "acid {dose}"
+    :prepare(:base(dose)) => "base {dose}"
+    :prepare(:bile) => "bile"
+  }
+}
+
 // `target` is a chain's name or its number.
 fn find_chain(game: Game, target: Str) -> Size {
   for index, chain in game.chains {
