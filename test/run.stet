@@ -60,7 +60,7 @@ fn play_table(port: net.Port, student_count: Int) {
   }
 }
 
-// The largest class, with the longest names and the largest sandwich.
+// The largest class, with the longest names and the largest sandwich. Everyone takes back a slip.
 fn play_class(port: net.Port) {
   teacher = net.connect("127.0.0.1", port)
   names = List.filled_by(60, index => index.zero_pad(16))
@@ -68,6 +68,8 @@ fn play_class(port: net.Port) {
   _ = ask(teacher, "split 3\nstart all club", " 19 20\r\n")
   _ = tasks.map_index(60, index => {
     _ = read_until(students[index], "{names[index]}, your turn")
+    card = ["amylase", "pepsin", "lipase"][index % 3]
+    _ = ask(students[index], "play {card} 3\nundo", "takes back: play {card} chicken")
     _ = ask(students[index], winning_rounds[index % 3], "0 inside, 32 absorbed, 0 passed out")
   })
 
