@@ -2,6 +2,7 @@
 // typed and what's heard, and it adds up `tally` from the reports that the teams were sent.
 import random
 import shared_state
+import ./board
 import ./command { Refusal }
 import ./game { Game, IllegalMove }
 import ./menu { Sandwich }
@@ -14,7 +15,14 @@ const people: List<Text> = [
   "teacher", "sam", "9z", "ann", "s10", "s2", "ben", "cat", "dan", "eve", "fay", "gus", "hal", "0",
 ]
 
-data ModelTeam { seats: List<Text>, lunch: Text = "", game: Game? = none, report: Text? = none }
+data ModelTeam {
+  seats: List<Text>,
+  lunch: Text = "",
+  game: Game? = none,
+  report: Text? = none,
+  done: List<(Size, Text)> = [],  // Each step of this game, with the position of its organ.
+  has_undone: Set<Size> = Set(),
+}
 
 type Model {
   code: Text = "",
@@ -129,6 +137,8 @@ fn Model.start(edit self, sender: Str, is_for_all: Bool, lunch: Sandwich) {
   for index in served {
     @teams[index].lunch = lunch.name
     @teams[index].game = Game.new(@teams[index].seats.size, lunch)
+    @teams[index].done = []
+    @teams[index].has_undone = Set()
     for name in @followers(index) {
       expect heard[name].count("your turn") == 1
       expect heard[name].contains("\n{@teams[index].seats[0]}, your turn")
@@ -156,7 +166,8 @@ fn Model.play(edit self, sender: Str, step: Str) {
     else => "play {step}"
   }
 
-  var is_legal = is_hurry or @teams[index].seats[game.position] == sender
+  position = game.position
+  var is_legal = is_hurry or @teams[index].seats[position] == sender
   follow(edit game, step) catch IllegalMove(_) { is_legal = false }
   heard = @attempt(sender, line, is_legal) else return
   var expected = Map.of(@followers(index), name => (name, heard[sender]))
@@ -172,6 +183,36 @@ fn Model.play(edit self, sender: Str, step: Str) {
 
   expect heard == expected
   @teams[index].game = game
+  @teams[index].done.push((position, step))
+}
+
+// The model keeps no earlier game. It plays this one again from the start, without its last step.
+fn Model.undo(edit self, sender: Str) {
+  index = @follows[sender]
+  is_legal = @teams.get(index) is some(own)
+    and own.done.last() is some((doer, last))
+    and own.seats.find(sender) == doer
+    and last != "pass"
+    and not own.has_undone.has(doer)
+  heard = @attempt(sender, "undo", is_legal) else return
+
+  edit team = @teams[index]
+  (position, slip) = team.done.pop() else panic("nothing was done")
+  team.has_undone.add(position)
+  var game = Game.new(team.seats.size, Sandwich.from_name(team.lunch) else panic("no lunch"))
+  for (_, step) in team.done { follow(edit game, step) }
+  team.game = game
+
+  shown: Text = match slip.cut(' ') {
+    ("acid" | "base", _) | (_, none) => slip
+    (card, some(number)) => {
+      "play {card} {game.chains[(number.to_int() else panic("not a number")) - 1].name}"
+    }
+  }
+
+  page = board.round(game, team.seats.map(name => command.Name(name)))
+  news = "The {game.station().organ.name} takes back: {shown}\n{page}"
+  expect heard == Map.of(@followers(index), name => (name, news))
 }
 
 // The letters absorbed and swallowed, as a board or a report gives them.
@@ -251,7 +292,10 @@ fn Model.play_at_random(edit self, edit rng: random.Rng, anyone: Str) {
   shift = if game.position == 0 { "acid 2" } else { "base 3" }
   step = pick(edit rng, ["pass", "bile", shift, "{card.name} {target + 1}"])
   player = team.seats[game.position]
-  @play(if @here.has(player) and rng.chance(0.8) { player } else { anyone }, step)
+  sender: Text = if @here.has(player) and rng.chance(0.8) { player } else { anyone }
+  if rng.chance(0.25) { @undo(sender) }
+  @play(sender, step)
+  if rng.chance(0.1) { @undo(sender) }
 }
 
 fn Model.take_random_step(edit self, edit rng: random.Rng) {
@@ -261,7 +305,7 @@ fn Model.take_random_step(edit self, edit rng: random.Rng) {
   own = @follows[sender]
   pool = people[1..].filter(name => (@team_of(name) else own) == own or rng.chance(0.1))
   names = List.filled_by(rng.between(2, 5), _ => rng.choice(pool) else "zed")
-  match rng.below(30) {
+  match rng.below(31) {
     0 | 1 | 2 => @seat(sender, "seat", own, names)
     3 | 4 | 5 => @seat(sender, "add", @teams.size, names)
     6 => @split(sender, rng.between(3, 5))
@@ -269,6 +313,7 @@ fn Model.take_random_step(edit self, edit rng: random.Rng) {
     9 => @start(sender, rng.chance(0.5), Sandwich.all[rng.below(3)])
     10 => @expect_answer(sender, "class", @class())
     11 => @expect_answer(sender, "tally", @tally())
+    12 => @undo(someone)
     else => @play_at_random(edit rng, sender)
   }
 }
