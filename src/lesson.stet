@@ -82,7 +82,8 @@ spec fn are_available(
 
 // What a command does to the teams, when its sender follows the one at `own`. Only `pass` and
 // `hurry` end a round, a move is made just as it was typed, and only `start` and `start all` serve
-// a sandwich.
+// a sandwich. `undo` puts back the game that the last move found, and only a new round brings
+// another.
 spec fn has_carried_out(room: Room, now: [Team], own: Int, command: TableCommand) -> Bool {
   was = room.teams
   match command {
@@ -96,10 +97,16 @@ spec fn has_carried_out(room: Room, now: [Team], own: Int, command: TableCommand
       and was[own].game is some(before)
       and now[own].game is some(after)
       and rules.has_passed(before, after)
+      and now[own].undo is :no_move_yet
     :move(move) => keeps_all_but_game(was, now, own)
       and was[own].game is some(before)
       and now[own].game is some(after)
       and rules.has_moved(before, after, move)
+      and if was[own].undo is :used {
+        now[own].undo is :used
+      } else {
+        now[own].undo is :ready(last, kept) and last == move and kept.value == before
+      }
     :undo => keeps_all_but_game(was, now, own)
       and was[own].undo is :ready(_, before)
       and now[own].game == before.value
@@ -121,6 +128,7 @@ spec fn has_seated(was: [Team], now: [Team], own: Int, names: [Name]) -> Bool {
     and keeps_other_teams(was, now, own)
     and now[own].seats == names
     and now[own].game == was.get(own)?.game
+    and (own == was.size or now[own].undo == was[own].undo)
 }
 
 spec fn has_served_all(was: [Team], now: [Team], sandwich: Sandwich) -> Bool {
@@ -130,7 +138,9 @@ spec fn has_served_all(was: [Team], now: [Team], sandwich: Sandwich) -> Bool {
 }
 
 spec fn is_served(team: Team, sandwich: Sandwich) -> Bool {
-  team.game is some(game) and rules.is_fresh(game, team.seats.size, sandwich)
+  team.game is some(game)
+    and rules.is_fresh(game, team.seats.size, sandwich)
+    and team.undo is :no_move_yet
 }
 
 // The teacher and the students who are here follow the team that they did, unless the command is

@@ -11,6 +11,8 @@ pub fn finish_line(index: Size, game: Game) -> Text {
 
 // A line for each team.
 pub fn class(teams: [Team], present: Map<Person, ClientId>) -> Text {
+  claim succeeds == (teams.size > 0)
+
   if teams.is_empty() { fail refusal("There are no teams yet. Type `split N`.") }
   var page = ""
   for index, team in teams { page.add("Team {index + 1}: {status(team, present)}\n") }
@@ -31,6 +33,8 @@ fn status(team: Team, present: Map<Person, ClientId>) -> Text {
 
 // Adds up each team's latest finished game, and says which cuts were missed most.
 pub fn tally(teams: [Team]) -> Text {
+  claim succeeds == any team in teams { team.last_finished() is not none }
+
   games = teams.count(team => team.last_finished() is not none)
   if games == 0 { fail refusal("No team has finished a game yet.") }
   absorbed = teams.sum(team => team.last_finished()?.count(:absorbed) else 0)

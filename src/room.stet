@@ -180,6 +180,16 @@ pub fn Room.run(edit self, person: Person, command: TableCommand) -> List<Reply>
     if person is :student(name) and not team.seats.has(name) { @teams.get(index) == team }
   }
 
+  // The harm: `undo` takes back what another organ did, or uses up another organ's `undo`.
+  claim every index, team in old @teams {
+    if command is :undo and @teams.get(index) != team {
+      has_turn(old @teams, index, person)
+        and team.game is some(was)
+        and @teams.get(index)?.game is some(now)
+        and rules.keeps_other_rounds(was, now)
+    }
+  }
+
   claim person == :teacher or have_same_seats(old @teams, @teams)
   claim succeeds == (old self).allows(person, command)
   claim if fails { identical(self, old self) }

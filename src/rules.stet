@@ -135,3 +135,13 @@ pub spec fn has_moved(was: Game, now: Game, move: Move) -> Bool {
     :prepare(preparation) => has_prepared(was, now, preparation)
   }
 }
+
+// All that the other organs did still stands: what they spent and played, how they left the food,
+// and the conditions that they prepared.
+pub spec fn keeps_other_rounds(was: Game, now: Game) -> Bool {
+  now.position == was.position
+    and now.past == was.past
+    and now.conditions == was.conditions
+    and every at, station in was.route { at == was.position or now.route.get(at) == station }
+    and every at, play in was.plays { play.position == was.position or now.plays.get(at) == play }
+}

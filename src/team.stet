@@ -2,10 +2,11 @@
 import ./board
 import ./body { Organ, TeamSize, min_team_size }
 import ./command { Move, Name, refusal }
-import ./game { Game }
+import ./game { Game, same_letters }
 import ./guide
 import ./menu { Sandwich }
 import ./report
+import ./rules
 import ./turn
 
 // The one `undo` of the organ that has the food. Food never moves back, so an organ can only use
@@ -24,6 +25,13 @@ pub type Team {
   claim can_be_team(@seats)
   claim if @game is some(game) and not game.is_over() { game.route.size == @seats.size }
   claim if @previous is some(game) { game.is_over() }
+  claim @is_playing() or @undo is :no_move_yet
+  // The game that `undo` would put back is just one move behind, in the same round.
+  claim if @undo is :ready(move, before) {
+    @game is some(game)
+      and rules.has_moved(before.value, game, move)
+      and same_letters(game.chains, before.chains)
+  }
   claim every method except [seat] { @seats == (old self).seats }
   // A finished game counts for `tally` until the team finishes another.
   claim every method {
@@ -126,6 +134,8 @@ pub fn Team.start(edit self, sandwich: Sandwich) -> Text {
 }
 
 pub fn Team.make_move(edit self, move: Move) -> Text {
+  claim if fails { identical(self, old self) }
+
   edit game = @game else panic("there's no food inside")
   before = Frozen.of(game)
   story = turn.make_move(edit game, move)
@@ -134,6 +144,9 @@ pub fn Team.make_move(edit self, move: Move) -> Text {
 }
 
 pub fn Team.take_back(edit self) -> Text {
+  claim succeeds == (old @undo is :ready(_, _))
+  claim if fails { identical(self, old self) }
+
   match @undo {
     :no_move_yet => fail refusal("There's nothing to take back. Your organ hasn't made a move.")
     :used => fail refusal("Your organ has used its one `undo` for this game.")
@@ -145,6 +158,15 @@ pub fn Team.take_back(edit self) -> Text {
       news
     }
   }
+}
+
+// A move that's taken back leaves no trace in the team but the used `undo`, so it can't affect
+// later play, the report or `tally`. Nothing calls this.
+pub fn undo_leaves_no_trace(edit team: Team, move: Move) {
+  claim if succeeds { identical(team, Team { ..old team, undo: :used }) }
+
+  _ = team.make_move(move)
+  _ = team.take_back()
 }
 
 pub fn Team.pass(edit self) -> Text {
