@@ -45,6 +45,18 @@ The report ends with:
                   ^ ^
         ~ lipase in the intestine: it needs bile to break up the fat
 
+## Taking back a slip
+
+`undo` takes back the last move of the sender's organ. The game is then just as it was, with the move
+and any card given back, even a wasted one. All who follow the team are told, and shown the board.
+
+    ann      play amylase 2          Wasted.
+    ann      undo                    The mouth takes back: play amylase cheese
+
+It costs no move, and works with none left. Each organ gets one in a game, which goes with the organ
+if `seat` gives that to another student. Food never moves back, so a `pass` can't be taken back, and
+nor can a move once its round has ended.
+
 ## A whole class
 
 One table holds up to sixty students, in teams that each have their own game.
@@ -100,6 +112,10 @@ sending.
   it costs that card and one move, and leaves alone what's prepared for the next organ.
 - `acid N` and `base N` shift the next organ's pH by N, and `bile` gives it bile. Each costs one
   move and no card. The mouth is at pH 7, and neither it nor the stomach ever has bile.
+- `undo` puts back the game just as the last move found it, and leaves no trace in the team but the
+  used `undo`. It never takes back what another organ did, or uses up another organ's `undo`.
+- `undo` is accepted just when the sender's organ has the food, has made a move and hasn't used its
+  own. Each round begins with one, and neither a move nor `seat` gives it back or takes it away.
 - No letter appears, vanishes or changes its food. The counts of those inside, absorbed and passed
   out add up to those swallowed, and none is inside once the game is over.
 - Only `pass` and `hurry` move the food, and just one organ onward. `seat` leaves the game as it is,
@@ -118,10 +134,10 @@ sending.
   A student is known by name alone, so whoever joins under an absent player's name has that seat.
 - A table refuses a command just when it's illegal, so never a legal move, and a refusal changes
   nothing there.
-- A command goes to its sender's own table, in the sender's own name. The reply to a move, `pass`,
-  `hurry`, `seat`, `add` or `start` is handed over for all who follow that team, and nobody else.
-  The teacher is handed a line of their own when a team that they aren't following finishes. What
-  the replies say is only tested.
+- A command goes to its sender's own table, in the sender's own name. The reply to a move, `undo`,
+  `pass`, `hurry`, `seat`, `add` or `start` is handed over for all who follow that team, and nobody
+  else. The teacher is handed a line of their own when a team that they aren't following finishes.
+  What the replies say is only tested.
 - Someone is only let in as a table's teacher by opening it or by giving its key. That a connection
   then stays the person it came in as is only tested.
 - A table is never too full for its teacher, or for a student who has a seat. It's full for anyone
@@ -141,6 +157,8 @@ sending.
   card. The reports of 2,000 random games are compared with a separate model.
 - That `class`, `tally` and the line for a finished team agree with the teams' own reports. Random
   lessons are compared with a separate model, which also says who hears each reply.
+- That the reply to `undo` names the move and shows the right board. In those random lessons, the
+  model plays the game again from the start without that move.
 - Reading commands, and the wording of all else that's shown, including why a card was wasted.
 - That news arrives on each connection that it's meant for and no other, and that only the sender
   gets an answer or a refusal.
