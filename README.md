@@ -104,54 +104,66 @@ S is starch, P is protein and F is fat. The signs between the letters are links.
 
 ## What's proved
 
-The proofs start once a line has been read as a command, and stop where a reply is handed over for
-sending.
+The proofs cover what a table does with a command. Four things that these rules rely on are only
+tested: reading a line as a command, listing the students who are at a table, keeping the table as it
+is between commands, and the words and numbers in each reply.
 
-- A card cuts exactly the links that its row in the table allows: its own kind, at a pH that it
+### The food
+
+- A card cuts exactly the links that its row under "The rules" allows: its own kind, at a pH that it
   tolerates. Nothing else cuts a link. The card and the chain are the ones in the command. Playing
   it costs that card and one move, and leaves alone what's prepared for the next organ.
 - `acid N` and `base N` shift the next organ's pH by N, and `bile` gives it bile. Each costs one
   move and no card. The mouth is at pH 7, and neither it nor the stomach ever has bile.
-- `undo` puts back the game just as the last move found it, and leaves no trace in the team but the
-  used `undo`. It never takes back what another organ did, or uses up another organ's `undo`.
-- `undo` is accepted just when the sender's organ has the food, has made a move and hasn't used its
-  own. Each round begins with one, and neither a move nor `seat` gives it back or takes it away.
 - No letter appears, vanishes or changes its food. The counts of those inside, absorbed and passed
   out add up to those swallowed, and none is inside once the game is over.
-- Only `pass` and `hurry` move the food, and just one organ onward. `seat` leaves the game as it is,
-  and `start` serves the sandwich that was asked for, only when none is inside. `start all` does
-  that for every team with no food, and leaves the others alone.
-- No student has two seats. A student can't change a team that isn't theirs, and the teacher's
-  `seat`, `start` and `hurry` change only the team that they follow. `add` changes no earlier team.
-- `split` seats just the students who are here, in order of name, in the right number of teams.
-  Sizes differ by one at most, the larger first. It's refused while any team has food inside.
-- A seated student follows their own team. Otherwise no command changes the team that someone at the
-  table follows, except their own `watch`, or for the teacher, `add` and `split`. Which team someone
-  without a seat follows when they arrive is only tested.
 - Only a letter with no links left is absorbed, and never by the mouth or the stomach.
+- Only `pass` and `hurry` move the food, and just one organ onward. `seat` leaves the game as it is.
+- `start` serves the sandwich that was asked for, only when none is inside. `start all` does that
+  for every team with no food, and leaves the others alone. Every team is dealt every kind of card.
+- When the server works out why an organ missed a cut, it finds a reason for each uncut link, and
+  only reasons that were true when that organ's round ended. It never finds that a card wasn't
+  played if that organ played it on that chain. Putting the reasons in the report is only tested.
+
+### Turns and `undo`
+
 - Only the student seated at the organ with the food can spend cards or moves, and only that
   organ's. Only that student or the teacher can end the round, and only the teacher changes seats.
   A student is known by name alone, so whoever joins under an absent player's name has that seat.
-- A table refuses a command just when it's illegal, so never a legal move, and a refusal changes
-  nothing there.
-- A command goes to its sender's own table, in the sender's own name. The reply to a move, `undo`,
-  `pass`, `hurry`, `seat`, `add` or `start` is handed over for all who follow that team, and nobody
-  else. The teacher is handed a line of their own when a team that they aren't following finishes.
-  What the replies say is only tested.
+- A table refuses every illegal command and no legal one, and a refusal changes nothing there.
+- `undo` puts the game back as it was before the last move, and leaves no trace in the team but the
+  used `undo`. It never takes back what another organ did, or uses up another organ's `undo`.
+- Each organ has one `undo` in a game, even if `seat` changes its player. It's accepted exactly when
+  the sender's organ has the food, has made a move, and hasn't used its `undo` yet.
+
+### Teams
+
+- No student has two seats. A student can't change a team that isn't theirs, and the teacher's
+  `seat`, `start` and `hurry` change only the team that they follow. `add` changes no earlier team.
+- `split N` seats the students listed as here and no others, in order of name. It makes as many
+  teams as groups of N would need, or fewer if needed to give each three. Sizes differ by one at
+  most, the larger first. It's refused while any team has food inside.
+- A seated student follows their own team. Anyone else changes team only by their own `watch`, or
+  for the teacher, by `add` or `split`. Which team they follow when they arrive is only tested.
+- The reply to a move, `undo`, `pass`, `hurry`, `seat`, `add` or `start` is addressed to that team's
+  followers, and handed over for sending to each of them. So is a line for the teacher, if they're
+  here, when a team that they aren't following finishes. That these arrive, and that nobody else is
+  sent a copy, is only tested.
+
+### Tables
+
+- A command goes to its sender's own table, in the sender's own name.
 - Someone is only let in as a table's teacher by opening it or by giving its key. That a connection
   then stays the person it came in as is only tested.
 - A table is never too full for its teacher, or for a student who has a seat. It's full for anyone
-  else just when all its teams' seats and its watchers come to sixty.
-- A table's greetings, replies and refusals are the same whatever its key is. `open` and `resume`
-  handle the key outside the table, and that they show it to nobody else is only tested.
-- Every team is dealt every kind of card. For each uncut link, the reasons worked out for an organ
-  include one that was true of that link when the organ's round ended, and each reason is true of
-  some uncut link. A card that was played on a chain is never called unplayed there. Putting the
-  reasons on the page is only tested.
+  else exactly when its seats and its listed watchers come to sixty.
+- A table's greetings, replies and refusals give away nothing about its key. That `open` and
+  `resume` show the key to nobody else is only tested.
 
 ## What's only tested
 
-- That the numbers in the table are the ones above. Random games are compared with a separate model.
+- That each card's row in the program is the one under "The rules". Random games are compared with a
+  separate model.
 - What's in each sandwich, and that a team of each size can absorb all of it.
 - That the report marks each uncut link, and words its reasons for each organ that was dealt the
   card. The reports of 2,000 random games are compared with a separate model.
