@@ -1,5 +1,7 @@
 // These tests run the real main on a simulated network and clock, so a wait takes no time and a
 // race can be repeated.
+import fake_net
+import net
 import tasks
 import server/scenarios { checkpoint, close, send_sigterm, wait, write_bytes }
 
@@ -658,5 +660,82 @@ test "an `undo` that crosses with `hurry` never takes back the next organ's move
     ph = if was_in_time { 7 } else { 4 }
     moves = 5 - seen.count("calls for bile")
     expect send("cat", "look").contains("(ben), at pH {ph}, no bile, has {moves} moves.")
+  })
+}
+
+// A simulated client's system takes this much unread news, even when its network is down. So here a
+// client misses news by having no room for it, and slow/lost_network.py loses real networks.
+const receive_buffer_size = fake_net.no_faults.buffer_bytes / 2
+
+// Reads all that has been sent to a client, or the first `max_size` bytes.
+fn take_news(client: net.Conn, max_size: Int = 1 << 20) -> Text {
+  var news = List<u8>()
+  while news.size < max_size {
+    read = tasks.limit_waits(50ms, () => Net.read(client, edit news, max_size - news.size))
+    if read is not :ok(_) { break }
+  }
+
+  news.utf8_lossy()
+}
+
+fn join_by_socket(code: Str, name: Str) -> net.Conn {
+  client = net.connect("127.0.0.1", scenarios.port)
+  client.add("join {code} {name}\n")
+  expect take_news(client).contains("{name} is here.")
+  client
+}
+
+// Leaves a client owed nothing, but with no room for a line of news. Returns how much is unread.
+fn fill_receive_buffer(client: net.Conn) -> Int {
+  _ = take_news(client)
+  client.add("x\n")
+  refusal_size = take_news(client).size
+  count = receive_buffer_size / refusal_size
+  client.add("x\n".repeat(count))
+  wait(1s)
+  count * refusal_size
+}
+
+test "a player who takes no news loses their connection, and gets back to a full table"
+    with scenarios {
+  set_time_limit(120s)
+  has_more_news = each(true, false)
+  with_server(() => {
+    others = List.filled_by(60, n => "s{(n + 1).zero_pad(2)}").filter(name => name != "s02")
+    code = open_table("teacher", others.map(name => name[..]))
+    lost = join_by_socket(code, "s02")
+    _ = send("teacher", "split 3\nstart all")
+    _ = fill_receive_buffer(lost)
+    passed_at = checkpoint().at
+    _ = send("s01", "pass")
+    for _ in 0..7 {
+      wait(10s)
+      if has_more_news {
+        _ = send("s60", "quit")
+        close("s60")
+        _ = send("s60", "join {code} s60")
+      }
+    }
+
+    expect receive("teacher").contains("s02 has left.\n") and checkpoint().at - passed_at < 75_000
+    expect send("teacher", "class")
+      .starts_with("Team 1: cheese, in the stomach (s02, away), 0 of 15 absorbed\n")
+    expect send("s02", "join {code} s02").contains("s02, your turn")
+    expect send("s02", "base 3") == "! The pH has to stay from 1 to 9.\n"  // It's at pH 7.
+    expect send("s02", "base 2").starts_with("The stomach calls for bicarbonate.")
+    expect not send("teacher", "who").contains("away")
+  })
+}
+
+test "a player who misses news for 20 seconds gets it, and stays" with scenarios {
+  with_server(() => {
+    ben = join_by_socket(open_table("teacher", ["ann", "cat"]), "ben")
+    _ = send("teacher", "split 3\nstart")
+    _ = fill_receive_buffer(ben)
+    _ = send("ann", "pass")
+    wait(20s)
+    expect take_news(ben).contains("ben, your turn")
+    wait(100s)
+    expect not receive("teacher").contains("has left.")
   })
 }
