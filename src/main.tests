@@ -739,3 +739,66 @@ test "a player who misses news for 20 seconds gets it, and stays" with scenarios
     expect not receive("teacher").contains("has left.")
   })
 }
+
+type Pause = Int where 0 <= it <= 50  // In seconds.
+type Traffic = nothing | little_news | much_news | takes_a_little | takes_all
+
+// ben's side of a connection, which says when he has to be here and when he has to be gone.
+type Reader { socket: net.Conn, unread: Int, behind_since: Int? = none }
+
+fn Reader.missed_ms(self) -> Int {
+  if @behind_since is some(since) { checkpoint().at - since } else { 0 }
+}
+
+// The teacher is sent the same news as ben, and so can say how much it was.
+fn Reader.act(edit self, traffic: Traffic) {
+  now = checkpoint().at
+  match traffic {
+    :nothing => {}
+    :little_news => @unread += write_bytes("teacher", "split 3\n", 1s).bytes().size
+    // This soon fills the server's send buffer. It stops short of the limit on an outbox.
+    :much_news => {
+      if @unread < 80_000 {
+        @unread += write_bytes("teacher", "seat ann ben cat\n".repeat(80), 1s).bytes().size
+      }
+    }
+    :takes_a_little | :takes_all => {
+      if @missed_ms() >= 60_000 { return }  // He may or may not be in time.
+      @unread -= take_news(@socket, if traffic is :takes_all { @unread } else { 100 }).size
+      @behind_since = none
+    }
+  }
+
+  if @unread > receive_buffer_size and @behind_since is none { @behind_since = now }
+}
+
+fn expect_to_be_put_out_only_for_missed_news(steps: [(Traffic, Pause)]) {
+  with_server(() => {
+    socket = join_by_socket(open_table("teacher", ["ann", "cat"]), "ben")
+    var ben = Reader { unread: fill_receive_buffer(socket), socket }
+    discard_news("teacher")
+    for (traffic, pause) in steps + [(:nothing, 50), (:nothing, 25)] {
+      ben.act(traffic)
+      for _ in 0..=pause {
+        _ = write_bytes("ann", "", 1ms)  // She has to keep up.
+        has_left = receive("cat").contains("ben has left.")
+        expect if has_left { ben.missed_ms() >= 60_000 } else { ben.missed_ms() < 75_000 }
+        if has_left { return }
+      }
+    }
+  })
+}
+
+test "a client is put out just when it has taken none of its news for a minute" (
+  steps: [(Traffic, Pause); 6],
+) with scenarios {
+  expect_to_be_put_out_only_for_missed_news(steps)
+}
+
+test "neither a flood of news nor a slow reader changes that" with scenarios {
+  much_news: List<(Traffic, Pause)> = [(:much_news, 0), (:much_news, 0)]
+  sips: List<(Traffic, Pause)> = List.filled(4, (:takes_a_little, 50))
+  sips_amid_news = sips.flat_map(sip => [sip, (:little_news, 0)])
+  steps = each([(Traffic.little_news, 45)] + much_news, much_news + sips, sips_amid_news)
+  expect_to_be_put_out_only_for_missed_news(steps)
+}
