@@ -1,9 +1,9 @@
 # Notes
 
 ## Open questions
-- Should `undo` take back a `pass`? The ticket says "the last thing that was done", but SPEC.md says
-  that food never moves back (rule 3), and the ticket doesn't lift that. So `undo` is refused after
-  a `pass`, even the one that ends the game. To allow it, rule 3 would need an exception.
+- The ticket "Don't lose a student, a result or a table" says in case 1 that `base 3` is accepted.
+  But the mouth has only passed, so that would set the intestine for pH 10, and the scale ends at 9.
+  It's still refused, and the tests play `base 2`. Was a longer scale meant?
 
 ## Rules that always hold
 1. An enzyme cuts only its own kind of link, and only at an acidity it tolerates.
@@ -25,6 +25,8 @@
 17. Apart from the used `undo`, a game plays on, and is reported and tallied, as if what was taken
     back had never been done.
 18. Nobody can take back what another organ did.
+19. A student whose network drops can get back to their seat, even at a full table, and nobody who
+    is taking their news is put out for it.
 
 ## Other rules
 - A card that can't work is wasted, not refused, and its team is told why.
@@ -52,7 +54,7 @@
   seat watch.
 - A student is known by name alone. One who is cut off keeps their seat, and whoever next joins
   under that name has it. While the server still sees the old connection the name is taken, so the
-  student joins under another and the teacher seats that.
+  student waits for that to end, or joins under another and the teacher seats that.
 - During a game, `seat` can change who plays each organ, but not how many there are.
 - Teams are numbered from 1. A table's first `seat` or `add` makes team 1. Both refuse a student who
   has a seat in another team, here or away.
@@ -79,4 +81,5 @@
 - A table with nobody at it is kept, until it's the oldest of more than 1,000 such tables.
 - Someone who isn't at a table is disconnected after five refused lines, or 15 quiet minutes.
 - A line over 256 bytes is refused when it ends.
-- A client is disconnected if 64 KB of news is waiting for it, or it accepts none for a minute.
+- A client is disconnected if 64 KB of news is waiting for it, beyond what the network has accepted.
+- News counts as taken once the client's computer has acknowledged it, whether or not it was read.

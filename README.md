@@ -80,6 +80,17 @@ are about that team. The teacher also gets a line when another team finishes.
     tally    Games: 2, with 24 of 30 letters absorbed.
              lipase missed 4, teams: 1 2
 
+## Being cut off
+
+A student who is cut off keeps their seat, and gets it back by joining under the same name. If their
+network dropped without closing the connection, that name is taken until the server notices:
+
+- Anyone who takes none of the news sent to them for a minute is disconnected, within 75 seconds of
+  the first that they missed. Further news doesn't put that off.
+- A lost connection that's sent no news lasts a little over three minutes.
+
+Someone who is merely quiet stays, and so does someone whose network is back within 20 seconds.
+
 ## The rules
 
 S is starch, P is protein and F is fat. The signs between the letters are links.
@@ -178,6 +189,9 @@ is between commands, and the words and numbers in each reply.
   and all that anyone is told is compared. Timing isn't checked.
 - That connections and tables agree on who is where, coming back after being cut off, and closing
   deserted tables.
+- That a client is put out just when it has taken no news for a minute. Generated mixes of news,
+  pauses and partial reads are simulated. `slow/lost_network.py` drops a real connection's packets,
+  and is run by hand. The three minutes are TCP keepalive's, and were only measured, on Linux.
 - Clients that act at once, send huge lines or pause within one, a table full of watchers who stop
   reading, fifty tables at a time, and twenty teams at one table.
 

@@ -7,8 +7,10 @@ import ./command { Refusal }
 import ./guide
 import ./room { ClientId }
 import ./school { Shared }
+import ./wire
 
 const max_line_size = 256
+const max_batch_size = 64 << 10  // Lines that arrive together are answered together, up to this.
 
 // People make typos, but a stranger who keeps getting it wrong is guessing at codes, or speaking
 // some other protocol.
@@ -23,11 +25,6 @@ pub const options: listener.Options = listener.Options {
   memory_per_connection: 128 << 10,  // About 40 KB as measured, and an outbox that may fill.
 }
 
-// Lines end in CR LF, which telnet needs and other clients don't mind.
-fn send(edit connection: listener.Connection, text: Str) {
-  connection.send(text.replace("\n", "\r\n"))
-}
-
 // However the connection ends, even in a panic, its Visit is dropped, and that runs the cleanup.
 unique type Visit { id: ClientId } cleanup depart(id)
 
@@ -36,22 +33,32 @@ fn depart(id: ClientId) {
 }
 
 pub fn handle_connection(edit connection: listener.Connection) {
+  socket = connection.socket
+  tasks.cancel_when(() => converse(edit connection), () => wire.wait_for_stall(socket))
+}
+
+fn converse(edit connection: listener.Connection) {
   visit = Visit { id: shared_state.change(Shared, (state, _) => state.arrive()) }
-  send(edit connection, guide.welcome)
-  var mistakes = 0, is_overlong = false
+  var unsent: Text = guide.welcome, mistakes = 0, is_overlong = false
   loop {
     outbox = shared_state.change(Shared, (state, _) => state.take_outbox(visit.id))
-    send(edit connection, outbox.text)
-    if outbox.is_last { return }
+    unsent.add(outbox.text)
+    if outbox.is_last { return wire.send(connection.socket, unsent) }
+    if unsent.size >= max_batch_size or not connection.buffered().has('\n') {
+      wire.send(connection.socket, replace(edit unsent, ""))
+    }
 
-    // Someone at a table may only be watching. TCP keepalive drops a dead connection.
+    // Someone at a table may only be watching. TCP keepalive drops a dead connection that's sent
+    // nothing.
     is_at_table = shared_state.read(Shared, state => state.is_at_table(visit.id))
     if is_at_table { connection.idle_timeout = forever }
 
     serve_line(edit connection, visit.id, edit is_overlong) catch Refusal(refusal) {
-      send(edit connection, "! {refusal.reason}\n")
+      unsent.add("! {refusal.reason}\n")
       if not is_at_table { mistakes += 1 }
-      if mistakes == max_mistakes { return send(edit connection, "! Too many tries. Goodbye.\n") }
+      if mistakes == max_mistakes {
+        return wire.send(connection.socket, "{unsent}! Too many tries. Goodbye.\n")
+      }
     }
   }
 }
