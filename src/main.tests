@@ -802,3 +802,48 @@ test "neither a flood of news nor a slow reader changes that" with scenarios {
   steps = each([(Traffic.little_news, 45)] + much_news, much_news + sips, sips_amid_news)
   expect_to_be_put_out_only_for_missed_news(steps)
 }
+
+fn quit(connections: Str) {
+  for name in connections.words() {
+    expect send(name, "quit").ends_with("Goodbye.\n")
+    close(name)
+  }
+}
+
+test "a lesson in which a team goes home" with scenarios {
+  with_server(() => {
+    code = open_table("teacher", ["ann", "ben", "cat", "dan", "eve", "fay"])
+    expect send("teacher", "split 3") == receive("ann")
+    expect send("teacher", "start all").ends_with("\nServed teams: 1 2\n")
+
+    // Team 1 absorbs everything, and team 2 forgets the bile and goes home.
+    for position, round in winning_rounds {
+      _ = send(["ann", "ben", "cat"][position], round)
+      _ = send(["dan", "eve", "fay"][position], round.replace("bile\n", ""))
+    }
+
+    quit("dan eve fay")
+    expect send("teacher", "start all tuna")
+      .ends_with("\nServed teams: 1\nSkipped, with nobody here: 2\n")
+    expect_refusal("teacher", "start all")
+    expect send("teacher", "class") == """
+      Team 1: tuna, in the mouth (ann), 0 of 23 absorbed
+      Team 2: cheese, finished, 12 of 15 absorbed
+
+      """
+
+    expect_refusal("teacher", "split 3")
+    _ = send("teacher", "hurry mouth\nhurry stomach\nhurry intestine")
+    _ = send("teacher", "split 3")
+
+    // Plain `start` serves a team whoever is here, and one student is enough for `start all`.
+    for name in ["dan", "eve", "fay"] { _ = send(name, "join {code} {name}") }
+    _ = send("teacher", "add dan eve fay")
+    quit("ann ben cat dan eve fay")
+    expect_refusal("teacher", "start all")
+    expect send("teacher", "start").contains("dan, your turn")
+    _ = send("cat", "join {code} cat")
+    discard_news("teacher")
+    expect send("teacher", "start all") == "Served teams: 1\n"
+  })
+}

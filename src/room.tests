@@ -297,6 +297,17 @@ test "`start all` serves the teams with no food inside, and is refused if there 
   expect room.hear("teacher", "start all") == "! No team is waiting for lunch."
 }
 
+test "`start all` lists the teams that it skips in order, and a watcher doesn't get one served" {
+  var room = room_of("a b c d e f g h i j k l")
+  _ = room.hear("teacher", "split 3")
+  room.enter(:student("zed"), ClientId(13))
+  _ = room.hear(each("zed", "teacher"), "watch 2")
+  for name in "a b d e f j k l".words() { room.leave(:student(name)) }
+  expect room.hear("teacher", "start all")
+    .ends_with("\nServed teams: 1 3\nSkipped, with nobody here: 2 4\n")
+  expect room.teams[1].game is none and room.teams[3].game is none
+}
+
 test "`class` shows where each team's food is, and who has it" {
   var room = room_of("a b c d e f g h i j")
   expect room.hear("teacher", "class") == "! There are no teams yet. Type `split N`."
