@@ -180,6 +180,16 @@ pub fn Room.run(edit self, person: Person, command: TableCommand) -> List<Reply>
     if person is :student(name) and not team.seats.has(name) { @teams.get(index) == team }
   }
 
+  // The harm: a team that has gone home is changed, other than by a command that's aimed at it or
+  // by the `split` that dissolves it.
+  claim every index, team in old @teams {
+    is_aimed_at = index == followed and command is :seat(_) | :start(_) | :hurry(_)
+    is_away = every name in team.seats { not @present.has(:student(name)) }
+    if is_away and (person == :teacher or @present.has(person)) {
+      is_aimed_at or command is :split(_) or @teams.get(index) == team
+    }
+  }
+
   // The harm: `undo` takes back what another organ did, or uses up another organ's `undo`.
   claim every index, team in old @teams {
     if command is :undo and @teams.get(index) != team {
