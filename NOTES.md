@@ -27,6 +27,7 @@
 18. Nobody can take back what another organ did.
 19. A student whose network drops can get back to their seat, even at a full table, and nobody who
     is taking their news is put out for it.
+20. `start all` never changes a team that has nobody here.
 
 ## Other rules
 - A card that can't work is wasted, not refused, and its team is told why.
@@ -73,7 +74,9 @@
 - The teacher gets one line when a team that they aren't following finishes. It isn't kept for a
   teacher who is away.
 - `start all` is refused if there's no team to serve. `Served teams:` comes after any board that the
-  teacher is sent.
+  teacher is sent, and `Skipped, with nobody here:` after that, if a team with no food was skipped.
+- A team is here if one of its seated students is. Its watchers don't count. Plain `start` serves
+  the team that the teacher follows, whoever is here.
 - `class` is refused with no team, and `tally` with no finished game. Only the teacher may use them.
 - `tally` adds up each team's latest finished game, even if the team has begun another or has new
   players. The most missed enzyme is first, and ties are in the order of `cards`.

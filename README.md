@@ -65,7 +65,7 @@ One table holds up to sixty students, in teams that each have their own game.
 |-|-|
 | `split N` | Replaces all teams with new ones of about N (3 to 5), in order of name. |
 | `add NAME...` | Seats three to five students as a new team, even while others play. |
-| `start all [SANDWICH]` | Serves every team that has no food inside. |
+| `start all [SANDWICH]` | Serves every team that has no food inside, and skips any with none of its students here. |
 | `watch N` | Follows team N. It's the only one of these that students can use. |
 | `class` | Shows how far each team has got. |
 | `tally` | Adds up each team's latest finished game, and lists the cuts that were missed. |
@@ -131,7 +131,8 @@ is between commands, and the words and numbers in each reply.
 - Only a letter with no links left is absorbed, and never by the mouth or the stomach.
 - Only `pass` and `hurry` move the food, and just one organ onward. `seat` leaves the game as it is.
 - `start` serves the sandwich that was asked for, only when none is inside. `start all` does that
-  for every team with no food, and leaves the others alone. Every team is dealt every kind of card.
+  for every team that has no food and has a student here, and leaves the others alone. Every team is
+  dealt every kind of card.
 - When the server works out why an organ missed a cut, it finds a reason for each uncut link, and
   only reasons that were true when that organ's round ended. It never finds that a card wasn't
   played if that organ played it on that chain. Putting the reasons in the report is only tested.
@@ -151,6 +152,8 @@ is between commands, and the words and numbers in each reply.
 
 - No student has two seats. A student can't change a team that isn't theirs, and the teacher's
   `seat`, `start` and `hurry` change only the team that they follow. `add` changes no earlier team.
+- A team with none of its students here is only changed by `split`, or by the teacher's `seat`,
+  `start` or `hurry` while following it.
 - `split N` seats the students listed as here and no others, in order of name. It makes as many
   teams as groups of N would need, or fewer if needed to give each three. Sizes differ by one at
   most, the larger first. It's refused while any team has food inside.

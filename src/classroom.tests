@@ -80,6 +80,12 @@ fn Model.come_or_go(edit self, name: Str) {
   expect_heard_by(@send(name, line) else panic("not let in"), @here.keys())
 }
 
+fn Model.go_home(edit self, index: Int) {
+  for name in @here.keys() {
+    if @team_of(name) == index { @come_or_go(name) }
+  }
+}
+
 // `seat` if `index` is the team that the sender follows, or `add` if it's a new one.
 fn Model.seat(edit self, sender: Str, word: Str, index: Int, names: [Text]) {
   is_legal = sender == "teacher"
@@ -129,9 +135,12 @@ fn Model.watch(edit self, sender: Str, index: Int) {
 }
 
 fn Model.start(edit self, sender: Str, is_for_all: Bool, lunch: Sandwich) {
-  served = List
+  hungry = List
     .filled_by(@teams.size, index => index)
     .filter(index => not @teams[index].has_food() and (is_for_all or index == @follows[sender]))
+  attended = @here.keys().filter_map(name => @team_of(name))
+  skipped = hungry.filter(index => is_for_all and not attended.has(index))
+  served = hungry.filter(index => not skipped.has(index))
   line = "start {if is_for_all { "all" } else { "" }} {lunch.name}"
   heard = @attempt(sender, line, sender == "teacher" and served.size > 0) else return
   for index in served {
@@ -146,9 +155,15 @@ fn Model.start(edit self, sender: Str, is_for_all: Bool, lunch: Sandwich) {
   }
 
   expect_heard_by(heard, served.flat_map(index => @followers(index)) + ["teacher"])
-  numbers = served.map(index => "{index + 1}").join(" ")
-  expect heard["teacher"].ends_with("Served teams: {numbers}\n") == is_for_all
+  var summary = "Served teams: {team_numbers(served)}\n"
+  if skipped.size > 0 {
+    summary.add("Skipped, with nobody here: {team_numbers(skipped)}\n")
+  }
+
+  expect heard["teacher"].ends_with(summary) == is_for_all
 }
+
+fn team_numbers(indexes: [Int]) -> Text { indexes.map(index => "{index + 1}").join(" ") }
 
 // Takes a step of a plan, such as "amylase 1". The teacher's "pass" is typed as `hurry`.
 fn Model.play(edit self, sender: Str, step: Str) {
@@ -305,7 +320,7 @@ fn Model.take_random_step(edit self, edit rng: random.Rng) {
   own = @follows[sender]
   pool = people[1..].filter(name => (@team_of(name) else own) == own or rng.chance(0.1))
   names = List.filled_by(rng.between(2, 5), _ => rng.choice(pool) else "zed")
-  match rng.below(31) {
+  match rng.below(32) {
     0 | 1 | 2 => @seat(sender, "seat", own, names)
     3 | 4 | 5 => @seat(sender, "add", @teams.size, names)
     6 => @split(sender, rng.between(3, 5))
@@ -314,6 +329,7 @@ fn Model.take_random_step(edit self, edit rng: random.Rng) {
     10 => @expect_answer(sender, "class", @class())
     11 => @expect_answer(sender, "tally", @tally())
     12 => @undo(someone)
+    13 => @go_home(rng.below(4))
     else => @play_at_random(edit rng, sender)
   }
 }

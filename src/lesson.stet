@@ -24,7 +24,8 @@ spec fn Room.allows(self, person: Person, command: TableCommand) -> Bool {
     :add(names) => is_teacher and may_seat(self, @teams.size, names)
     :split(_) => is_teacher and may_split(self)
     :start(_) => is_teacher and @teams.size > 0 and not has_food(@teams, own)
-    :start_all(_) => is_teacher and any index in 0..@teams.size { not has_food(@teams, index) }
+    :start_all(_) => is_teacher
+      and any index in 0..@teams.size { is_waiting(@teams, @present, index) }
     :class => is_teacher and @teams.size > 0
     :tally => is_teacher and any team in @teams { team.last_finished() is not none }
     :hurry(organ) => is_teacher
@@ -54,6 +55,13 @@ spec fn may_split(room: Room) -> Bool {
 
 spec fn has_food(teams: [Team], index: Int) -> Bool {
   teams.get(index)?.game is some(game) and game.position < game.route.size
+}
+
+// The team has no food inside, and at least one of its students is here.
+spec fn is_waiting(teams: [Team], present: Map<Person, ClientId>, index: Int) -> Bool {
+  teams.get(index) is some(team)
+    and not has_food(teams, index)
+    and any name in team.seats { present.has(:student(name)) }
 }
 
 spec fn is_last_round(teams: [Team], index: Int) -> Bool {
@@ -92,7 +100,7 @@ spec fn has_carried_out(room: Room, now: [Team], own: Int, command: TableCommand
     :add(names) => has_seated(was, now, was.size, names)
     :split(size) => is_split(now, room.students().sorted(), size)
     :start(sandwich) => keeps_all_but_game(was, now, own) and is_served(now[own], sandwich)
-    :start_all(sandwich) => has_served_all(was, now, sandwich)
+    :start_all(sandwich) => has_served_all(was, now, room.present, sandwich)
     :hurry(_) | :pass => keeps_all_but_game(was, now, own)
       and was[own].game is some(before)
       and now[own].game is some(after)
@@ -131,9 +139,18 @@ spec fn has_seated(was: [Team], now: [Team], own: Int, names: [Name]) -> Bool {
     and (own == was.size or now[own].undo == was[own].undo)
 }
 
-spec fn has_served_all(was: [Team], now: [Team], sandwich: Sandwich) -> Bool {
+spec fn has_served_all(
+  was: [Team],
+  now: [Team],
+  present: Map<Person, ClientId>,
+  sandwich: Sandwich,
+) -> Bool {
   have_same_seats(was, now) and every index, team in was {
-    if has_food(was, index) { now[index] == team } else { is_served(now[index], sandwich) }
+    if is_waiting(was, present, index) {
+      is_served(now[index], sandwich)
+    } else {
+      now[index] == team
+    }
   }
 }
 
@@ -180,19 +197,23 @@ spec fn is_well_addressed(
       replies is [:to_followers(index, _)] and index == own
     }
     :split(_) => replies is [:to_everyone(_)]
-    :start_all(_) => tells_those_served(replies, was.teams)
+    :start_all(_) => tells_those_served(replies, was.teams, was.present)
     :add(_) => replies is [:to_followers(index, _)] and index == was.teams.size
   }
 }
 
-// Each team that had no food gets news, and no other does. The last reply is for the sender.
-spec fn tells_those_served(replies: [Reply], teams: [Team]) -> Bool {
+// Each team that was waiting gets news, and no other does. The last reply is for the sender.
+spec fn tells_those_served(
+  replies: [Reply],
+  teams: [Team],
+  present: Map<Person, ClientId>,
+) -> Bool {
   replies.last() is some(:to_sender(_))
     and every reply in replies[..replies.size - 1] {
-      reply is :to_followers(index, _) and index < teams.size and not has_food(teams, index)
+      reply is :to_followers(index, _) and is_waiting(teams, present, index)
     }
     and every index in 0..teams.size {
-      has_food(teams, index)
+      not is_waiting(teams, present, index)
         or any reply in replies { reply is :to_followers(told, _) and told == index }
     }
 }

@@ -239,7 +239,7 @@ pub fn Room.run(edit self, person: Person, command: TableCommand) -> List<Reply>
     }
     :start_all(sandwich) => {
       require_teacher(person)
-      start_all(edit @teams, sandwich)
+      start_all(edit @teams, @present, sandwich)
     }
     :class => {
       require_teacher(person)
@@ -401,21 +401,38 @@ fn Room.split(edit self, size: TeamSize) {
   @choices = Map()
 }
 
-fn start_all(edit teams: List<Team>, sandwich: Sandwich) -> List<Reply> {
-  claim succeeds == any index in 0..(old teams).size { not has_food(old teams, index) }
-  claim if fails { identical(teams, old teams) }
-  claim if succeeds { has_served_all(old teams, teams, sandwich) }
-  claim if succeeds { tells_those_served(result, old teams) }
+fn has_student_here(team: Team, present: Map<Person, ClientId>) -> Bool {
+  team.seats.any(name => present.has(:student(name)))
+}
 
-  if teams.all(team => team.is_playing()) { fail refusal("No team is waiting for lunch.") }
-  var replies = List<Reply>(), served = "Served teams:"
-  for index in 0..teams.size {
-    if teams[index].is_playing() { continue }
-    replies.push(:to_followers(index, teams[index].start(sandwich)))
-    served.add(" {index + 1}")
+fn start_all(
+  edit teams: List<Team>,
+  present: Map<Person, ClientId>,
+  sandwich: Sandwich,
+) -> List<Reply> {
+  claim succeeds == any index in 0..(old teams).size { is_waiting(old teams, present, index) }
+  claim if fails { identical(teams, old teams) }
+  claim if succeeds { has_served_all(old teams, teams, present, sandwich) }
+  claim if succeeds { tells_those_served(result, old teams, present) }
+
+  if teams.all(team => team.is_playing() or not has_student_here(team, present)) {
+    fail refusal("No team is waiting for lunch.")
   }
 
-  replies.push(:to_sender("{served}\n"))
+  var replies = List<Reply>(), served = "", skipped = ""
+  for index in 0..teams.size {
+    if teams[index].is_playing() { continue }
+    if has_student_here(teams[index], present) {
+      replies.push(:to_followers(index, teams[index].start(sandwich)))
+      served.add(" {index + 1}")
+    } else {
+      skipped.add(" {index + 1}")
+    }
+  }
+
+  var summary = "Served teams:{served}\n"
+  if skipped != "" { summary.add("Skipped, with nobody here:{skipped}\n") }
+  replies.push(:to_sender(summary))
   replies
 }
 
