@@ -832,9 +832,26 @@ test "a lesson in which a team goes home" with scenarios {
 
       """
 
+    // Only the teacher is shown the results that `split` forgets, and only if it's accepted.
     expect_refusal("teacher", "split 3")
     _ = send("teacher", "hurry mouth\nhurry stomach\nhurry intestine")
-    _ = send("teacher", "split 3")
+    discard_news("ann ben cat")
+    results = """
+      Before the split:
+      Games: 2, with 12 of 38 letters absorbed.
+      amylase missed 4, teams: 1
+      maltase missed 4, teams: 1
+      peptidase missed 4, teams: 1
+      lipase missed 4, teams: 1 2
+      pepsin missed 2, teams: 1
+      trypsin missed 2, teams: 1
+
+      """
+    shown = send("teacher", "split 3")
+    roll_call = send("teacher", "who")
+    expect shown == results + roll_call
+    for name in ["ann", "ben", "cat"] { expect receive(name) == roll_call }
+    expect_refusal("teacher", "tally")
 
     // Plain `start` serves a team whoever is here, and one student is enough for `start all`.
     for name in ["dan", "eve", "fay"] { _ = send(name, "join {code} {name}") }
