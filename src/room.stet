@@ -190,6 +190,10 @@ pub fn Room.run(edit self, person: Person, command: TableCommand) -> List<Reply>
     }
   }
 
+  // The harm: a team's result is wiped out, and the teacher wasn't first sent the tally.
+  claim keeps_results(old @teams, @teams)
+    or (succeeds and person == :teacher and begins_with_tally(result, old @teams))
+
   // The harm: `undo` takes back what another organ did, or uses up another organ's `undo`.
   claim every index, team in old @teams {
     if command is :undo and @teams.get(index) != team {
@@ -326,6 +330,7 @@ fn Room.seat(edit self, index: Size, names: [Name]) {
   claim succeeds == may_seat(old self, index, names)
   claim if fails { identical(self, old self) }
   claim if succeeds { has_seated(old @teams, @teams, index, names) }
+  claim keeps_results(old @teams, @teams)
   claim if succeeds {
     every person: Person {
       if person is :student(name) and names.has(name) {
@@ -413,6 +418,7 @@ fn start_all(
   claim succeeds == any index in 0..(old teams).size { is_waiting(old teams, present, index) }
   claim if fails { identical(teams, old teams) }
   claim if succeeds { has_served_all(old teams, teams, present, sandwich) }
+  claim keeps_results(old teams, teams)
   claim if succeeds { tells_those_served(result, old teams, present) }
 
   if teams.all(team => team.is_playing() or not has_student_here(team, present)) {
