@@ -28,6 +28,7 @@
 19. A student whose network drops can get back to their seat, even at a full table, and nobody who
     is taking their news is put out for it.
 20. `start all` never changes a team that has nobody here.
+21. No team drops out of `tally` unless the teacher is first sent the tally that counts it.
 
 ## Other rules
 - A card that can't work is wasted, not refused, and its team is told why.
@@ -63,7 +64,8 @@
   if needed to give each three. Sizes differ by one at most, larger teams first. Seats are filled in
   order of name, a character at a time with digits first, so s10 comes before s2.
 - `split` forgets all games, for `tally` too, and students who are away lose their seats. It's
-  refused with fewer than three students here, or while any team has food inside.
+  refused with fewer than three students here, or while any team has food inside. Only the teacher
+  gets `Before the split:`, ahead of the new `who`, and not if it's refused.
 - A seated student follows their own team. Everyone else follows team 1 on opening or joining, and
   after `split`. The teacher follows a team that they `add`, and `resume` keeps their choice. A
   student who loses a seat by `seat` goes on following that team, until they leave or `watch`.

@@ -80,6 +80,9 @@ are about that team. The teacher also gets a line when another team finishes.
     tally    Games: 2, with 24 of 30 letters absorbed.
              lipase missed 4, teams: 1 2
 
+`split` forgets all games. If any team has finished one, the teacher is first sent `Before the split:`
+and the last `tally`.
+
 ## Being cut off
 
 A student who is cut off keeps their seat, and gets it back by joining under the same name. If their
@@ -157,6 +160,8 @@ is between commands, and the words and numbers in each reply.
 - `split N` seats the students listed as here and no others, in order of name. It makes as many
   teams as groups of N would need, or fewer if needed to give each three. Sizes differ by one at
   most, the larger first. It's refused while any team has food inside.
+- No command takes a team out of `tally`, unless its first reply is for the teacher alone, and ends
+  with the tally as it stood.
 - A seated student follows their own team. Anyone else changes team only by their own `watch`, or
   for the teacher, by `add` or `split`. Which team they follow when they arrive is only tested.
 - The reply to a move, `undo`, `pass`, `hurry`, `seat`, `add` or `start` is addressed to that team's

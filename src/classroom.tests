@@ -111,6 +111,12 @@ fn Model.split(edit self, sender: Str, size: Int) {
   var names = @here.keys().filter(name => name != "teacher").sorted()
   is_legal = sender == "teacher" and names.size >= 3 and not @teams.any(team => team.has_food())
   heard = @attempt(sender, "split {size}", is_legal) else return
+  results = @tally().map(page => "Before the split:\n{page}") else ""
+  roll_call = (@send(sender, "who") else panic("refused"))[sender]
+  for name, text in heard {
+    expect text == if name == sender { results + roll_call } else { roll_call }
+  }
+
   var count = 1
   while count * size < names.size and (count + 1) * 3 <= names.size { count += 1 }
   @teams.clear()

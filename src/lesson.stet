@@ -179,7 +179,7 @@ spec fn has_moved_followers(was: Room, now: Room, sender: Person, command: Table
 }
 
 // An answer is for its sender alone, and a team's news is for that team's followers. The teacher
-// is told besides when another team finishes.
+// is told besides when another team finishes, and is sent any results ahead of a split.
 spec fn is_well_addressed(
   replies: [Reply],
   was: Room,
@@ -196,7 +196,11 @@ spec fn is_well_addressed(
     } else {
       replies is [:to_followers(index, _)] and index == own
     }
-    :split(_) => replies is [:to_everyone(_)]
+    :split(_) => if any team in was.teams { team.last_finished() is not none } {
+      replies is [:to_sender(_), :to_everyone(_)]
+    } else {
+      replies is [:to_everyone(_)]
+    }
     :start_all(_) => tells_those_served(replies, was.teams, was.present)
     :add(_) => replies is [:to_followers(index, _)] and index == was.teams.size
   }

@@ -56,6 +56,15 @@ pub fn tally(teams: [Team]) -> Text {
   page
 }
 
+// The results that `split` is about to forget. It's none if no team has finished a game.
+pub fn before_split(teams: [Team]) -> Text? {
+  claim (result is not none) == any team in teams { team.last_finished() is not none }
+  claim if result is some(page) { page.ends_with(tally(teams)) }
+
+  page = tally(teams) catch _ { return none }
+  "Before the split:\n{page}"
+}
+
 // How many of a card's links passed out uncut in the team's latest finished game.
 fn missed_cuts(team: Team, card: Enzyme) -> Int {
   game = team.last_finished() else return 0

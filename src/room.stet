@@ -233,8 +233,10 @@ pub fn Room.run(edit self, person: Person, command: TableCommand) -> List<Reply>
     }
     :split(size) => {
       require_teacher(person)
+      results = progress.before_split(@teams)
       @split(size)
-      [:to_everyone(@roll_call())]
+      news: Reply = :to_everyone(@roll_call())
+      if results is some(page) { [:to_sender(page), news] } else { [news] }
     }
     :start(sandwich) => {
       require_teacher(person)
