@@ -864,3 +864,49 @@ test "a lesson in which a team goes home" with scenarios {
     expect send("teacher", "start all") == "Served teams: 1\n"
   })
 }
+
+// Opens a table, serves a lunch there if asked to, and has everyone leave. Returns the line that
+// resumes it.
+fn desert_table(has_lunch: Bool) -> Text {
+  (code, key) = open_with_key("teacher")
+  if has_lunch {
+    for name in ["ann", "ben", "cat"] { _ = send(name, "join {code} {name}") }
+    expect send("teacher", "split 3\nstart\nhurry mouth").contains("[STOMACH]")
+    for name in ["ann", "ben", "cat"] { close(name) }
+  }
+
+  quit("teacher")
+  "resume {code} {key}"
+}
+
+const no_such_table: Str = "! No table has that code.\n"
+
+test "tables that hold no game close each other, and not one with food inside" with scenarios {
+  with_server(() => {
+    real = desert_table(has_lunch: true)
+    var empty = List<Text>()
+    for _ in 0..1001 { empty.push(desert_table(has_lunch: false)) }
+    expect send("first", empty[0]).ends_with(no_such_table)
+    expect send("second", empty[1]).contains("The teacher is here.")
+    expect send("teacher", real).contains("[STOMACH]")
+  })
+}
+
+test "a hundred tables with a game are kept, and they close none without" with scenarios {
+  with_server(() => {
+    empty = desert_table(has_lunch: false)
+    forgotten = desert_table(has_lunch: true)
+    (code, _) = forgotten.trim_prefix("resume ").cut(' ')
+    for name in ["ann", "ben", "cat"] { _ = send(name, "join {code} {name}") }
+    expect send("teacher", "{forgotten}\nhurry stomach\nhurry intestine\nsplit 3")
+      .contains("Before the split:")
+    quit("teacher ann ben cat")
+
+    var served = List<Text>()
+    for _ in 0..101 { served.push(desert_table(has_lunch: true)) }
+    expect send("first", served[0]).ends_with(no_such_table)
+    for index, kept in [served[1], empty, forgotten] {
+      expect send("teacher {index}", kept).contains("The teacher is here.")
+    }
+  })
+}

@@ -1,5 +1,6 @@
 // Plays the built server over real sockets: fifty tables at once, one of them full, and a class of
-// twenty teams, beside a client that sends a huge line and one that never reads.
+// twenty teams, beside a client that sends a huge line and one that never reads. Then 400
+// classes come and go on a server with little memory.
 import exec
 import net
 import settings
@@ -77,33 +78,58 @@ fn play_class(port: net.Port) {
   _ = ask(teacher, "start all\ntally", "Games: 20, with 640 of 640 letters absorbed.")
 }
 
-fn main() {
-  program = Env.get("PROGRAM") else panic("PROGRAM isn't set")
-  port = settings.port("PORT") else panic("PORT isn't set")
-  command = exec.any_program(program, ["--listen", "127.0.0.1:{port}"])
-  :started(server) = exec.start(command, exec.Start { output: :pipe, error: :inherit })
-    else panic("the server didn't start")
-  if Exec.stream(server, :output)?.next() is none { panic("the server didn't start") }
-
-  {
-    deaf = net.connect("127.0.0.1", port)
-    deaf.add("help\n".repeat(10_000).bytes)
-    noisy = net.connect("127.0.0.1", port)
-    _ = ask(noisy, "x".repeat(10 << 20) + "\ncards", "lipase")
-
-    played = tasks.within(60s, () => {
-      tasks.all(
-        () => tasks.map_index(50, index => play_table(port, if index == 0 { 60 } else { 3 })),
-        () => play_class(port),
-      )
+// Sixty students finish two club sandwiches in teams of three, and leave.
+fn play_two_lunches(port: net.Port) {
+  teacher = net.connect("127.0.0.1", port)
+  names = List.filled_by(60, index => index.zero_pad(16))
+  students = fill_table(port, teacher, names)
+  for line in ["split 3\nstart all club", "start all club"] {
+    _ = ask(teacher, line, " 19 20\r\n")
+    _ = tasks.map_index(60, index => {
+      _ = read_until(students[index], "{names[index]}, your turn")
+      _ = ask(students[index], winning_rounds[index % 3], "0 inside, 32 absorbed, 0 passed out")
     })
-
-    if played is not :whole(_) { panic("the games took too long") }
   }
+
+  _ = ask(teacher, "tally", "Games: 20, with 640 of 640 letters absorbed.")
+}
+
+fn play_at_once(port: net.Port) {
+  deaf = net.connect("127.0.0.1", port)
+  deaf.add("help\n".repeat(10_000).bytes)
+  noisy = net.connect("127.0.0.1", port)
+  _ = ask(noisy, "x".repeat(10 << 20) + "\ncards", "lipase")
+
+  played = tasks.within(60s, () => {
+    tasks.all(
+      () => tasks.map_index(50, index => play_table(port, if index == 0 { 60 } else { 3 })),
+      () => play_class(port),
+    )
+  })
+
+  if played is not :whole(_) { panic("the games took too long") }
+}
+
+fn with_server<E>(port: net.Port, variables: [exec.EnvVar], play: fn() fails E) {
+  program = Env.get("PROGRAM") else panic("PROGRAM isn't set")
+  command = exec.any_program(program, ["--listen", "127.0.0.1:{port}"])
+  start = exec.Start { output: :pipe, error: :inherit, settings: copy variables }
+  :started(server) = exec.start(command, start) else panic("the server didn't start")
+  if Exec.stream(server, :output)?.next() is none { panic("the server didn't start") }
+  play()
 
   // On Windows, :term is a kill.
   stopped = exec.stop(server, :term, 10s)
   if stopped is not :exited(0) and Process.system() is not :windows {
     panic("the server didn't stop cleanly")
   }
+}
+
+fn main() {
+  port = settings.port("PORT") else panic("PORT isn't set")
+  with_server(port, [], () => play_at_once(port))
+  with_server(port, [exec.EnvVar { name: "STET_MEMORY", value: "64M" }], () => {
+    for _ in 0..400 { play_two_lunches(port) }
+    play_class(port)
+  })
 }
