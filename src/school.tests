@@ -1,3 +1,5 @@
+import random
+
 // Has a new client open a table and leave, and returns the table's code.
 fn School.open_and_desert(edit self, edit tx: Tx) -> Text {
   id = @arrive()
@@ -157,5 +159,113 @@ test "tables and connections always agree on who is where" (steps: List<(Sender,
     }
 
     expect school.deserted.size() == codes.count(code => school.rooms.at(code).present.is_empty())
+  }
+}
+
+// Which tables should be open. It knows only what was typed at each, and who came and went.
+type Tables {
+  occupied: Map<Text, ClientId> = Map(),  // Only teachers stay.
+  keys: Map<Text, Text> = Map(),
+  lessons: Map<Text, Lesson> = Map(),
+  deserted: List<Text> = [],  // The oldest is first.
+}
+
+fn School.type_lines(edit self, id: ClientId, lines: Str) -> Text {
+  var tx = Tx.for_test()
+  for line in lines.lines() {
+    @run(edit tx, id, command.parse(line) else panic("a blank line"))
+  }
+
+  @take_outbox(id).text
+}
+
+fn Tables.open(edit self, edit school: School) -> Text {
+  id = school.arrive()
+  [_, code, key] = school.type_lines(id, "open").lines()[2].words().list() else panic("no key")
+  @occupied[code] = id
+  @keys[code] = key
+  code
+}
+
+type Lesson = seated | in_play | finished | second_in_play | forgotten
+
+// Three students come to a table, and leave when a new lesson has got this far.
+fn Tables.teach(edit self, edit school: School, code: Str, lesson: Lesson) {
+  var tx = Tx.for_test()
+  students = List.filled_by(3, _ => school.arrive())
+  for index, id in students { _ = school.type_lines(id, "join {code} s{index}") }
+  hurry = "hurry mouth\nhurry stomach\nhurry intestine"
+  if @lessons.get(code) is some(:in_play | :second_in_play) {
+    _ = school.type_lines(@occupied[code], hurry)
+  }
+
+  lunch = "split 3\nstart\n{hurry}"
+  lines: Text = match lesson {
+    :seated => "split 3"
+    :in_play => "split 3\nstart"
+    :finished => lunch
+    :second_in_play => "{lunch}\nstart"
+    :forgotten => "{lunch}\nsplit 3"
+  }
+
+  _ = school.type_lines(@occupied[code], lines)
+  for id in students { school.depart(edit tx, id) }
+  @lessons[code] = lesson
+}
+
+fn Tables.has_game(self, code: Str) -> Bool {
+  @lessons.get(code) is some(:in_play | :finished | :second_in_play)
+}
+
+fn Tables.desert(edit self, edit school: School, code: Str, says_goodbye: Bool) {
+  var tx = Tx.for_test()
+  id = @occupied.swap_remove(code) else panic("nobody is there")
+  if says_goodbye { _ = school.type_lines(id, "quit") }
+  school.depart(edit tx, id)
+  @deserted.push(code)
+}
+
+fn Tables.expect_agreement(edit self, school: School) {
+  recent = @deserted.filter(code => @has_game(code)).last_items(100)
+    + @deserted.filter(code => not @has_game(code)).last_items(1000)
+  kept = Set.of(recent)
+  @deserted.retain(code => kept.has(code))
+  expect school.rooms.size() == @occupied.size + kept.size
+  expect (@occupied.keys() + recent).all(code => school.rooms.has(code))
+}
+
+test "a table is closed only when it's deserted, and only by later ones of its own group" {
+  var school = School {}, tables = Tables {}, rng = random.new(u64(each(0..30)))
+
+  // Both groups begin at or near their limits.
+  for index in 0..1090 {
+    code = tables.open(edit school)
+    if index % 11 == 0 { tables.teach(edit school, code, :finished) }
+    tables.desert(edit school, code, says_goodbye: false)
+  }
+
+  for _ in 0..60 {
+    // A teacher opens a table, or comes back to one that's nearly due to be closed.
+    var code = tables.deserted[rng.below(30)]
+    if rng.chance(0.3) {
+      id = school.arrive()
+      _ = school.type_lines(id, "resume {code} {tables.keys[code]}")
+      tables.occupied[code] = id
+      tables.deserted.retain(each => each != code)
+    } else {
+      code = tables.open(edit school)
+    }
+
+    if rng.chance(0.6) {
+      tables.teach(edit school, code, Lesson.all[rng.below(Lesson.all.size)])
+    }
+
+    for each in tables.occupied.keys() {
+      if rng.chance(0.4) {
+        tables.desert(edit school, each, says_goodbye: rng.chance(0.5))
+      }
+    }
+
+    tables.expect_agreement(school)
   }
 }
