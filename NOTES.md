@@ -29,6 +29,8 @@
     is taking their news is put out for it.
 20. `start all` never changes a team that has nobody here.
 21. No team drops out of `tally` unless the teacher is first sent the tally that counts it.
+22. A table is closed only when nobody is at it, and only by later ones of its own group: those that
+    hold a game, or those that hold none.
 
 ## Other rules
 - A card that can't work is wasted, not refused, and its team is told why.
@@ -83,7 +85,8 @@
 - `tally` adds up each team's latest finished game, even if the team has begun another or has new
   players. The most missed enzyme is first, and ties are in the order of `cards`.
 - A teacher who is cut off comes back with `resume CODE KEY`, which ends their old connection.
-- A table with nobody at it is kept, until it's the oldest of more than 1,000 such tables.
+- A deserted table whose games `split` has forgotten holds no game. One that someone comes back to
+  waits afresh when it's next deserted.
 - Someone who isn't at a table is disconnected after five refused lines, or 15 quiet minutes.
 - A line over 256 bytes is refused when it ends.
 - A client is disconnected if 64 KB of news is waiting for it, beyond what the network has accepted.

@@ -94,6 +94,11 @@ network dropped without closing the connection, that name is taken until the ser
 
 Someone who is merely quiet stays, and so does someone whose network is back within 20 seconds.
 
+A table is kept when everyone has left it. The server keeps the 100 most recently deserted tables
+that hold a game, in play or finished, and the 1,000 most recently deserted that hold none. A table
+in one group never closes one in the other. So opening and leaving tables can't close one with a
+game, but someone who serves lunch at 100 tables and leaves them can.
+
 ## The rules
 
 S is starch, P is protein and F is fat. The signs between the letters are links.
@@ -195,8 +200,10 @@ is between commands, and the words and numbers in each reply.
   gets an answer or a refusal.
 - That only the reply to `open` shows the key. Generated sessions are run with two different keys,
   and all that anyone is told is compared. Timing isn't checked.
-- That connections and tables agree on who is where, coming back after being cut off, and closing
-  deserted tables.
+- That connections and tables agree on who is where, and coming back after being cut off.
+- That a table is closed only when it's deserted, and only by later ones of its own group. Random
+  comings and goings at both limits are compared with a separate model.
+- That a server with 64 MB outlasts 400 classes of sixty.
 - That a client is put out just when it has taken no news for a minute. Generated mixes of news,
   pauses and partial reads are simulated. `slow/lost_network.py` drops a real connection's packets,
   and is run by hand. The three minutes are TCP keepalive's, and were only measured, on Linux.

@@ -30,6 +30,12 @@ pub fn followers_hides_key(room: Room, other_key: Text, index: Size) -> Bool {
   room.followers(index) == Room { ..room, teacher_key: other_key }.followers(index)
 }
 
+pub fn has_game_hides_key(room: Room, other_key: Text) -> Bool {
+  claim result
+
+  room.has_game() == Room { ..room, teacher_key: other_key }.has_game()
+}
+
 pub fn enter_hides_key(
   edit room: Room,
   other_key: Text,

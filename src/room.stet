@@ -63,6 +63,9 @@ pub fn Room.is_teacher_key(self, key: Str) -> Bool {
   sha256.constant_time_eq(key, @teacher_key)
 }
 
+// A game counts whether it's in play or finished.
+pub fn Room.has_game(self) -> Bool { @teams.any(team => team.game is not none) }
+
 fn Room.students(self) -> List<Name> {
   @present.filter_map((person, _) => if person is :student(name) { name } else { none })
 }

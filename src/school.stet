@@ -11,9 +11,11 @@ import ./room { ClientId, Person, Reply, Room }
 const code_letters: Str = "bcdfghjkmnpqrstvwxz"
 const code_size = 5
 
-// A table outlives its last connection, in case the classroom's network dropped. Past this many
-// deserted tables, the one that has waited longest is closed.
-const max_deserted = 1000
+// A table outlives its last connection, in case the classroom's network dropped. Past one of these
+// limits, the deserted table that has waited longest in that group is closed. Games take most of
+// the memory, and a table without one is too easy to make for it to push a game out.
+const max_deserted_with_game = 100
+const max_deserted_without_game = 1000
 
 const max_outbox_size = 64 << 10  // A client that falls further behind than this is disconnected.
 const any_output_added = tasks.Notify.new()
@@ -31,14 +33,17 @@ pub shared port Shared = SharedState<School>
 pub type School {
   clients: Table<ClientId, Client> = Table(),
   rooms: Table<Text, Room> = Table(),
-  deserted: Queue<Text> = Queue(),  // The codes of the rooms with nobody present, oldest first.
+  // The codes of the rooms with nobody present, oldest first.
+  deserted_with_game: Queue<Text> = Queue(),
+  deserted_without_game: Queue<Text> = Queue(),
   arrivals: Int = 0,
 }
 
 fn School.visit_tables(edit self, edit visitor: Visitor) {
   @clients.visit(edit visitor)
   @rooms.visit(edit visitor)
-  @deserted.visit(edit visitor)
+  @deserted_with_game.visit(edit visitor)
+  @deserted_without_game.visit(edit visitor)
 }
 
 pub fn new() -> SharedState<School> { shared_state.new(School {}, School.visit_tables) }
@@ -54,9 +59,12 @@ pub fn School.depart(edit self, edit tx: Tx, id: ClientId) {
   @clients.remove(id)
 
   // This isn't in `leave_table`, since a table is empty for a moment as its lone teacher resumes.
-  while @deserted.size() > max_deserted and @deserted.pop_front() is some(oldest) {
-    @rooms.remove(oldest)
-  }
+  close_oldest(edit @rooms, edit @deserted_with_game, max_deserted_with_game)
+  close_oldest(edit @rooms, edit @deserted_without_game, max_deserted_without_game)
+}
+
+fn close_oldest(edit rooms: Table<Text, Room>, edit deserted: Queue<Text>, max_kept: Size) {
+  while deserted.size() > max_kept and deserted.pop_front() is some(oldest) { rooms.remove(oldest) }
 }
 
 pub fn School.is_at_table(self, id: ClientId) -> Bool { @clients.at(id).membership is not none }
@@ -167,7 +175,11 @@ fn School.enter(edit self, edit tx: Tx, id: ClientId, code: Str, person: Person)
 
   @require_no_table(id)
   edit room = @rooms.get_to_edit(code) else fail refusal("No table has that code.")
-  if room.present.is_empty() { @deserted.retain(each => each != code) }
+  if room.present.is_empty() {
+    @deserted_with_game.retain(each => each != code)
+    @deserted_without_game.retain(each => each != code)
+  }
+
   room.enter(person, id)
   greeting = room.greeting(person)
   @clients.at_to_edit(id).membership = Membership { code, person }
@@ -179,7 +191,11 @@ fn School.leave_table(edit self, edit tx: Tx, id: ClientId) {
   Membership { code, person } = @clients.at_to_edit(id).membership.take() else return
   @rooms.at_to_edit(code).leave(person)
   @tell_table(edit tx, code, "{person.title()} has left.\n")
-  if @rooms.at(code).present.is_empty() { @deserted.push_back(code) }
+  room = @rooms.at(code)
+  if room.present.is_empty() {
+    edit group = if room.has_game() { @deserted_with_game } else { @deserted_without_game }
+    group.push_back(code)
+  }
 }
 
 fn School.tell(edit self, edit tx: Tx, id: ClientId, text: Str) {

@@ -14,18 +14,18 @@ test "only deserted tables are closed, the oldest first" {
   rejoined = school.open_and_desert(edit tx)
   oldest = school.open_and_desert(edit tx)
   school.run(edit tx, school.arrive(), :join(rejoined, "ann"))
-  for _ in 1..max_deserted { _ = school.open_and_desert(edit tx) }
+  for _ in 1..max_deserted_without_game { _ = school.open_and_desert(edit tx) }
   expect school.rooms.has(oldest)
 
   _ = school.open_and_desert(edit tx)
   expect school.rooms.has(rejoined) and not school.rooms.has(oldest)
-  expect school.rooms.size() == max_deserted + 1 and school.clients.size() == 1
+  expect school.rooms.size() == max_deserted_without_game + 1 and school.clients.size() == 1
 }
 
 test "a lone teacher's resuming doesn't close someone else's table" {
   var school = School {}, tx = Tx.for_test()
   oldest = school.open_and_desert(edit tx)
-  for _ in 1..max_deserted { _ = school.open_and_desert(edit tx) }
+  for _ in 1..max_deserted_without_game { _ = school.open_and_desert(edit tx) }
   (old_laptop, new_laptop) = (school.arrive(), school.arrive())
   school.run(edit tx, old_laptop, :open)
   opened = school.take_outbox(old_laptop).text
@@ -36,7 +36,7 @@ test "a lone teacher's resuming doesn't close someone else's table" {
 
   school.run(edit tx, new_laptop, :quit)
   school.depart(edit tx, new_laptop)
-  expect not school.rooms.has(oldest) and school.rooms.size() == max_deserted
+  expect not school.rooms.has(oldest) and school.rooms.size() == max_deserted_without_game
 }
 
 test "a line from a teacher's dismissed connection doesn't put the new one out" {
@@ -158,7 +158,9 @@ test "tables and connections always agree on who is where" (steps: List<(Sender,
       expect present == Map.of_pairs(members) and present.size == members.size
     }
 
-    expect school.deserted.size() == codes.count(code => school.rooms.at(code).present.is_empty())
+    deserted = codes.map(code => school.rooms.at(code)).filter(room => room.present.is_empty())
+    expect school.deserted_with_game.size() == deserted.count(room => room.has_game())
+    expect school.deserted_without_game.size() == deserted.count(room => not room.has_game())
   }
 }
 
