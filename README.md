@@ -203,7 +203,7 @@ is between commands, and the words and numbers in each reply.
 - That connections and tables agree on who is where, and coming back after being cut off.
 - That a table is closed only when it's deserted, and only by later ones of its own group. Random
   comings and goings at both limits are compared with a separate model.
-- That a server with 64 MB outlasts 400 classes of sixty.
+- That a server with 64 MB outlasts 400 classes of sixty. `slow/small_server.stet` is run by hand.
 - That a client is put out just when it has taken no news for a minute. Generated mixes of news,
   pauses and partial reads are simulated. `slow/lost_network.py` drops a real connection's packets,
   and is run by hand. The three minutes are TCP keepalive's, and were only measured, on Linux.

@@ -1,50 +1,11 @@
 // Plays the built server over real sockets: fifty tables at once, one of them full, and a class of
-// twenty teams, beside a client that sends a huge line and one that never reads. Then 400
-// classes come and go on a server with little memory.
-import exec
+// twenty teams, beside a client that sends a huge line and one that never reads.
 import net
 import settings
 import tasks
-import unix
+import ./clients { ask, fill_table, play_class, read_until, winning_rounds, with_server }
 
 const team: List<Text> = ["ann", "ben", "cat"]
-
-const winning_rounds: List<Text> = [
-  "play amylase 1\nplay amylase 2\nacid 3\nacid 1\npass",
-  "play pepsin 3\nplay pepsin 4\nbase 3\nbase 2\nbile\npass",
-  "play maltase 1\nplay maltase 2\nplay trypsin 3\nplay trypsin 4\n"
-    + "play peptidase 3\nplay peptidase 4\nplay lipase 5\nplay lipase 6\npass",
-]
-
-// Returns all that had arrived by the time that `wanted` did.
-fn read_until(client: net.Conn, wanted: Str) -> Text {
-  var seen = ""
-  while not seen.contains(wanted) {
-    seen.add((client.next() else panic("\"{wanted}\" never came after: {seen}")).utf8_lossy())
-  }
-
-  seen
-}
-
-fn ask(client: net.Conn, line: Str, wanted: Str) -> Text {
-  client.add("{line}\n".bytes)
-  read_until(client, wanted)
-}
-
-// Opens a table, and returns the connections of the students who then join it.
-fn fill_table(port: net.Port, teacher: net.Conn, names: [Text]) -> List<net.Conn> {
-  opened = ask(teacher, "open", " is open.")
-  code = (opened.cut_text("Table ").1 else panic("no code")).cut(' ').0
-
-  var students = List<net.Conn>()
-  for name in names {
-    student = net.connect("127.0.0.1", port)
-    _ = ask(student, "join {code} {name}", "{name} is here.")
-    students.push(student)
-  }
-
-  students
-}
 
 fn play_table(port: net.Port, student_count: Int) {
   teacher = net.connect("127.0.0.1", port)
@@ -59,39 +20,6 @@ fn play_table(port: net.Port, student_count: Int) {
   for student in students {
     _ = read_until(student, "0 inside, 32 absorbed, 0 passed out")
   }
-}
-
-// The largest class, with the longest names and the largest sandwich. Everyone takes back a slip.
-fn play_class(port: net.Port) {
-  teacher = net.connect("127.0.0.1", port)
-  names = List.filled_by(60, index => index.zero_pad(16))
-  students = fill_table(port, teacher, names)
-  _ = ask(teacher, "split 3\nstart all club", " 19 20\r\n")
-  _ = tasks.map_index(60, index => {
-    _ = read_until(students[index], "{names[index]}, your turn")
-    card = ["amylase", "pepsin", "lipase"][index % 3]
-    _ = ask(students[index], "play {card} 3\nundo", "takes back: play {card} chicken")
-    _ = ask(students[index], winning_rounds[index % 3], "0 inside, 32 absorbed, 0 passed out")
-  })
-
-  _ = ask(teacher, "class", "Team 20: club, finished, 32 of 32 absorbed")
-  _ = ask(teacher, "start all\ntally", "Games: 20, with 640 of 640 letters absorbed.")
-}
-
-// Sixty students finish two club sandwiches in teams of three, and leave.
-fn play_two_lunches(port: net.Port) {
-  teacher = net.connect("127.0.0.1", port)
-  names = List.filled_by(60, index => index.zero_pad(16))
-  students = fill_table(port, teacher, names)
-  for line in ["split 3\nstart all club", "start all club"] {
-    _ = ask(teacher, line, " 19 20\r\n")
-    _ = tasks.map_index(60, index => {
-      _ = read_until(students[index], "{names[index]}, your turn")
-      _ = ask(students[index], winning_rounds[index % 3], "0 inside, 32 absorbed, 0 passed out")
-    })
-  }
-
-  _ = ask(teacher, "tally", "Games: 20, with 640 of 640 letters absorbed.")
 }
 
 fn play_at_once(port: net.Port) {
@@ -110,26 +38,7 @@ fn play_at_once(port: net.Port) {
   if played is not :whole(_) { panic("the games took too long") }
 }
 
-fn with_server<E>(port: net.Port, variables: [exec.EnvVar], play: fn() fails E) {
-  program = Env.get("PROGRAM") else panic("PROGRAM isn't set")
-  command = exec.any_program(program, ["--listen", "127.0.0.1:{port}"])
-  start = exec.Start { output: :pipe, error: :inherit, settings: copy variables }
-  :started(server) = exec.start(command, start) else panic("the server didn't start")
-  if Exec.stream(server, :output)?.next() is none { panic("the server didn't start") }
-  play()
-
-  // On Windows, :term is a kill.
-  stopped = exec.stop(server, :term, 10s)
-  if stopped is not :exited(0) and Process.system() is not :windows {
-    panic("the server didn't stop cleanly")
-  }
-}
-
 fn main() {
   port = settings.port("PORT") else panic("PORT isn't set")
   with_server(port, [], () => play_at_once(port))
-  with_server(port, [exec.EnvVar { name: "STET_MEMORY", value: "64M" }], () => {
-    for _ in 0..400 { play_two_lunches(port) }
-    play_class(port)
-  })
 }
