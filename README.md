@@ -80,8 +80,8 @@ are about that team. The teacher also gets a line when another team finishes.
     tally    Games: 2, with 24 of 30 letters absorbed.
              lipase missed 4, teams: 1 2
 
-`split` forgets all games. If any team has finished one, the teacher is first sent `Before the split:`
-and the last `tally`.
+`split` forgets all games. If any team has finished one, the teacher is first sent the line
+`Before the split:`, and then what `tally` would have shown.
 
 ## Being cut off
 
