@@ -10,6 +10,7 @@ import ./plans { follow }
 import ./report
 import ./room { ClientId }
 import ./school { Shared }
+import ../test/invitation { Invitation, read_invitation }
 
 const people: List<Text> = [
   "teacher", "sam", "9z", "ann", "s10", "s2", "ben", "cat", "dan", "eve", "fay", "gus", "hal", "0",
@@ -25,8 +26,7 @@ data ModelTeam {
 }
 
 type Model {
-  code: Text = "",
-  key: Text = "",
+  invitation: Invitation = Invitation { code: "", key: "" },
   here: Map<Text, ClientId> = Map(),
   follows: Map<Text, Int> = Map(),  // For the teacher and for each student who is here.
   teams: List<ModelTeam> = [],
@@ -76,7 +76,7 @@ fn Model.come_or_go(edit self, name: Str) {
 
   @here[name] = shared_state.change(Shared, (state, _) => state.arrive())
   if name != "teacher" { @follows[name] = @team_of(name) else 0 }
-  line = if name == "teacher" { "resume {@code} {@key}" } else { "join {@code} {name}" }
+  line = if name == "teacher" { @invitation.resume_line() } else { @invitation.join_line(name) }
   expect_heard_by(@send(name, line) else panic("not let in"), @here.keys())
 }
 
@@ -345,8 +345,6 @@ test "random lessons agree with the model" (seed: u64) with Shared = school.new(
   model.here["teacher"] = shared_state.change(Shared, (state, _) => state.arrive())
   model.follows["teacher"] = 0
   opened = model.send("teacher", "open") else panic("no table was opened")
-  words = opened["teacher"].lines()[2].words().list()
-  model.code = words[1]
-  model.key = words[2]
+  model.invitation = read_invitation(opened["teacher"])
   for _ in 0..600 { model.take_random_step(edit rng) }
 }

@@ -1,10 +1,23 @@
 import random
+import ../test/invitation { Invitation, read_invitation }
+
+fn School.type_lines(edit self, id: ClientId, lines: Str) -> Text {
+  var tx = Tx.for_test()
+  for line in lines.lines() {
+    @run(edit tx, id, command.parse(line) else panic("a blank line"))
+  }
+
+  @take_outbox(id).text
+}
+
+fn School.open_table(edit self, teacher: ClientId) -> Invitation {
+  read_invitation(@type_lines(teacher, "open"))
+}
 
 // Has a new client open a table and leave, and returns the table's code.
 fn School.open_and_desert(edit self, edit tx: Tx) -> Text {
   id = @arrive()
-  @run(edit tx, id, :open)
-  code = copy @clients.at(id).membership?.code else panic("no table was opened")
+  code = @open_table(id).code
   @depart(edit tx, id)
   code
 }
@@ -27,9 +40,8 @@ test "a lone teacher's resuming doesn't close someone else's table" {
   oldest = school.open_and_desert(edit tx)
   for _ in 1..max_deserted_without_game { _ = school.open_and_desert(edit tx) }
   (old_laptop, new_laptop) = (school.arrive(), school.arrive())
-  school.run(edit tx, old_laptop, :open)
-  opened = school.take_outbox(old_laptop).text
-  resume = command.parse(opened.lines()[2]) else panic("no key")
+  Invitation { code, key } = school.open_table(old_laptop)
+  resume = Command.resume(code, key)
   school.run(edit tx, new_laptop, resume)
   school.depart(edit tx, old_laptop)
   expect school.rooms.has(oldest)
@@ -42,9 +54,8 @@ test "a lone teacher's resuming doesn't close someone else's table" {
 test "a line from a teacher's dismissed connection doesn't put the new one out" {
   var school = School {}, tx = Tx.for_test()
   (old_laptop, new_laptop) = (school.arrive(), school.arrive())
-  school.run(edit tx, old_laptop, :open)
-  opened = school.take_outbox(old_laptop).text
-  resume = command.parse(opened.lines()[2]) else panic("no key")
+  Invitation { code, key } = school.open_table(old_laptop)
+  resume = Command.resume(code, key)
   school.run(edit tx, new_laptop, resume)
   school.run(edit tx, old_laptop, resume)  // This was read before the goodbye could be sent.
   expect school.take_outbox(old_laptop).is_last
@@ -172,18 +183,9 @@ type Tables {
   deserted: List<Text> = [],  // The oldest is first.
 }
 
-fn School.type_lines(edit self, id: ClientId, lines: Str) -> Text {
-  var tx = Tx.for_test()
-  for line in lines.lines() {
-    @run(edit tx, id, command.parse(line) else panic("a blank line"))
-  }
-
-  @take_outbox(id).text
-}
-
 fn Tables.open(edit self, edit school: School) -> Text {
   id = school.arrive()
-  [_, code, key] = school.type_lines(id, "open").lines()[2].words().list() else panic("no key")
+  Invitation { code, key } = school.open_table(id)
   @occupied[code] = id
   @keys[code] = key
   code

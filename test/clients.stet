@@ -3,6 +3,7 @@ import exec
 import net
 import tasks
 import unix
+import ./invitation { read_invitation }
 
 pub const winning_rounds: List<Text> = [
   "play amylase 1\nplay amylase 2\nacid 3\nacid 1\npass",
@@ -28,13 +29,11 @@ pub fn ask(client: net.Conn, line: Str, wanted: Str) -> Text {
 
 // Opens a table, and returns the connections of the students who then join it.
 pub fn fill_table(port: net.Port, teacher: net.Conn, names: [Text]) -> List<net.Conn> {
-  opened = ask(teacher, "open", " is open.")
-  code = (opened.cut_text("Table ").1 else panic("no code")).cut(' ').0
-
+  invitation = read_invitation(ask(teacher, "open", "The teacher is here."))
   var students = List<net.Conn>()
   for name in names {
     student = net.connect("127.0.0.1", port)
-    _ = ask(student, "join {code} {name}", "{name} is here.")
+    _ = ask(student, invitation.join_line(name), "{name} is here.")
     students.push(student)
   }
 
