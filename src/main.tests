@@ -1,18 +1,12 @@
-// These tests run the real main on a simulated network and clock, so a wait takes no time and a
-// race can be repeated.
 import fake_net
 import net
 import tasks
 import server/scenarios { checkpoint, close, send_sigterm, wait, write_bytes }
-
-fn with_server(scenario: fn()) {
-  scenarios.run(main, settings: ["--listen", "127.0.0.1:8090"], scenario)
+import ./scenes/steps {
+  both_teams, discard_news, expect_refusal, join, join_all, open_table, perfect_cheese, play_rounds,
+  quit, receive, send, serve_both_teams, serve_one_team, team_1, team_2, with_server,
 }
-
-// Sends a line on the named connection, which stays open, and returns what arrives within a second.
-fn send(connection: Str, line: Str) -> Text {
-  write_bytes(connection, "{line}\n", 1s).bytes().utf8_lossy().replace("\r\n", "\n")
-}
+import /test/invitation { Invitation }
 
 test "a visitor is greeted, can read the cards, and is forgiven a typo" with scenarios {
   with_server(() => {
@@ -45,26 +39,11 @@ test "a shutdown doesn't wait for an idle client" with scenarios {
   })
 }
 
-fn receive(connection: Str) -> Text {
-  write_bytes(connection, "", 1s).bytes().utf8_lossy().replace("\r\n", "\n")
-}
-
-// Opens a table, has each student join it on a connection of the same name, and returns its code.
-// Nothing is left unread.
-fn open_table(teacher: Str, students: [Str]) -> Text {
-  opened = send(teacher, "open").cut_text("Table ").1 else panic("no table was opened")
-  code: Text = opened.cut(' ').0
-  for name in students { _ = send(name, "join {code} {name}") }
-  for name in students { _ = receive(name) }
-  _ = receive(teacher)
-  code
-}
-
 test "a table sees its own people come and go, and nobody else's" with scenarios {
   with_server(() => {
-    code = open_table("teacher", ["ann"])
+    invitation = open_table("teacher", ["ann"])
     _ = open_table("other teacher", ["zed"])
-    _ = send("ben", "join {code} Ben")
+    _ = send("ben", invitation.join_line("Ben"))
     expect receive("ann") == "ben is here.\n"
     close("ann")
     expect receive("teacher") == "ben is here.\nann has left.\n"
@@ -75,16 +54,18 @@ test "a table sees its own people come and go, and nobody else's" with scenarios
 
 test "a client is at one table at most" with scenarios {
   with_server(() => {
-    code = open_table("teacher", ["ann"])
-    expect send("ann", each("open", "join {code} amy")) == "! You're already at a table.\n"
+    invitation = open_table("teacher", ["ann"])
+    expect send("ann", each("open", invitation.join_line("amy")))
+      == "! You're already at a table.\n"
     expect send("ben", "who").contains("! You aren't at a table.")
   })
 }
 
 test "of students who ask for one name at once, just one gets it" with scenarios {
   with_server(() => {
-    code = open_table("teacher", [])
-    replies = simulate(only: [], () => tasks.map_index(3, i => send("{i}", "join {code} ann")))
+    invitation = open_table("teacher", [])
+    replies =
+      simulate(only: [], () => tasks.map_index(3, i => send("{i}", invitation.join_line("ann"))))
     expect replies.count(reply => reply.contains("! Someone here has that name.")) == 2
     expect receive("teacher") == "ann is here.\n"
   })
@@ -141,14 +122,6 @@ test "the teacher seats a team and serves lunch, and everyone sees the first rou
   })
 }
 
-// Seats ann, ben and cat at a cheese sandwich, and returns the table's code.
-fn serve_lunch() -> Text {
-  code = open_table("teacher", ["ann", "ben", "cat"])
-  _ = send("teacher", "seat ann ben cat\nstart")
-  for name in ["ann", "ben", "cat"] { _ = receive(name) }
-  code
-}
-
 test "the whole table hears each step of a game, and no other table does" with scenarios {
   with_server(() => {
     _ = open_table("other teacher", [])
@@ -181,7 +154,7 @@ test "the whole table hears each step of a game, and no other table does" with s
 
 test "only the sender hears an answer or a refusal" with scenarios {
   with_server(() => {
-    _ = serve_lunch()
+    _ = serve_one_team()
     for line in ["help", "cards", "menu", "who", "team", "look", "bile", "start", "play", "x"] {
       expect send("ann", line) != ""
     }
@@ -192,7 +165,7 @@ test "only the sender hears an answer or a refusal" with scenarios {
 
 test "a pass and the teacher's hurry at the same moment end just one round" with scenarios {
   with_server(() => {
-    _ = serve_lunch()
+    _ = serve_one_team()
     _ = simulate(
       only: [],
       () => tasks.all(() => send("ann", "pass\npass"), () => send("teacher", "hurry mouth")),
@@ -204,27 +177,20 @@ test "a pass and the teacher's hurry at the same moment end just one round" with
 
 test "a student who drops out comes back to the same seat, cards and moves" with scenarios {
   with_server(() => {
-    code = serve_lunch()
+    invitation = serve_one_team()
     _ = send("ann", "play amylase 1")
     close("ann")
     expect receive("ben").ends_with("ann has left.\n")
-    board = send("ann", "join {code} ann")
+    board = join(invitation, "ann")
     expect board.contains("(ann), at pH 7, no bile, has 3 moves.\n  1 amylase")
     expect send("ann", "pass").contains("ben, your turn")
   })
 }
 
-// Opens a table, and returns its code and the teacher's key.
-fn open_with_key(teacher: Str) -> (Text, Text) {
-  opened = send(teacher, "open")
-  [code, key, ..] = (opened.cut_text("resume ").1 else "").words().list() else panic("no key")
-  (code, key)
-}
-
 test "only a table's own key makes someone its teacher" with scenarios {
   with_server(() => {
-    (code, key) = open_with_key("old laptop")
-    (_, other_key) = open_with_key("other teacher")
+    Invitation { code, key } = open_table("old laptop", [])
+    other_key = open_table("other teacher", []).key
     for wrong in [other_key[..], key[..31], "{key}0"] {
       expect send("eve", "resume {code} {wrong}").ends_with("! That isn't the table's key.\n")
     }
@@ -238,7 +204,7 @@ test "only a table's own key makes someone its teacher" with scenarios {
 
 test "no student or stranger is sent the teacher's key" with scenarios {
   with_server(() => {
-    (code, key) = open_with_key("old laptop")
+    Invitation { code, key } = open_table("old laptop", [])
     students = ["ann", "ben", "cat", "dan", "eve"]
     var seen = send("eve", "resume {code} guess")
     for name in students[..3] { seen.add(send(name, "join {code} {name}")) }
@@ -259,13 +225,15 @@ test "no student or stranger is sent the teacher's key" with scenarios {
 
 test "a game survives everyone being cut off" with scenarios {
   with_server(() => {
-    code = serve_lunch()
+    invitation = serve_one_team()
     _ = send("ann", "pass")
-    for name in ["teacher", "ann", "ben", "cat"] { close(name) }
+    for name in team_1 + ["teacher"] { close(name) }
     wait(10m)
-    expect send("ben", "join {code} ben").contains("ben, your turn")
+    expect join(invitation, "ben").contains("ben, your turn")
   })
 }
+
+fn watchers(count: Size) -> List<Text> { List.filled_by(count, n => "watcher{n}") }
 
 // Has the teacher seat the team again and again, which sends the whole table about 10 KB.
 fn send_much_news() {
@@ -274,8 +242,8 @@ fn send_much_news() {
 
 test "watchers who stop reading don't get the teacher cut off" with scenarios {
   with_server(() => {
-    code = open_table("teacher", ["ann", "ben", "cat"])
-    for n in 0..57 { _ = send("watcher{n}", "join {code} watcher{n}") }
+    invitation = open_table("teacher", team_1)
+    join_all(invitation, watchers(57))
     for _ in 0..20 { send_much_news() }
   })
 }
@@ -285,23 +253,23 @@ test "however many fall behind, and however far, the others can do all that they
     with scenarios {
   set_time_limit(120s)
   with_server(() => {
-    (code, key) = open_with_key("teacher")
-    for name in ["ann", "ben", "cat"] { _ = send(name, "join {code} {name}") }
-    for n in 0..each(1, 20, 56) { _ = send("watcher{n}", "join {code} watcher{n}") }
+    invitation = open_table("teacher", team_1)
+    join_all(invitation, watchers(each(1, 20, 56)))
     for _ in 0..16 {
       send_much_news()
-      for name in ["ann", "ben", "cat"] { expect receive(name).count("The team:\n") == 20 }
+      for name in team_1 { expect receive(name).count("The team:\n") == 20 }
       expect send("teacher", "start").contains("ann, your turn")
       expect send("ann", "acid 1\npass").contains("ben, your turn")
 
-      expect send("dan", "join {code} dan\nquit").ends_with("Goodbye.\n")
+      expect send("dan", "{invitation.join_line("dan")}\nquit").ends_with("Goodbye.\n")
       close("dan")
       close("ben")
       expect receive("cat").ends_with("dan is here.\ndan has left.\nben has left.\n")
-      expect send("ben", "join {code} ben\npass").contains("cat, your turn")
+      expect send("ben", "{invitation.join_line("ben")}\npass").contains("cat, your turn")
 
       close("teacher")
-      expect send("teacher", "resume {code} {key}\nhurry intestine").contains("=== After lunch ===")
+      expect send("teacher", "{invitation.resume_line()}\nhurry intestine")
+        .contains("=== After lunch ===")
     }
 
     wait(2m)
@@ -312,7 +280,7 @@ test "however many fall behind, and however far, the others can do all that they
 
 test "a student who is partway through a very long line still hears the table" with scenarios {
   with_server(() => {
-    _ = serve_lunch()
+    _ = serve_one_team()
     _ = write_bytes("ben", "x".repeat(300), 1s)
     _ = send("ann", "pass")
     expect receive("ben").contains("ben, your turn")
@@ -324,9 +292,9 @@ test "news and goodbyes arrive wherever a line pauses, and it's still read as on
   line = "who".pad_start(size)
   pause = min(each(1, 255, 256, 257, 258, 297, 99_997, 100_000), size)
   with_server(() => {
-    (code, key) = open_with_key("old laptop")
+    invitation = open_table("old laptop", [])
     _ = write_bytes("old laptop", line[..pause], 1s)
-    _ = send("ann", "join {code} ann")
+    _ = join(invitation, "ann")
     expect receive("old laptop") == "ann is here.\n"
 
     roll_call = "The teacher is here.\nWatching: ann\n"
@@ -334,71 +302,69 @@ test "news and goodbyes arrive wherever a line pauses, and it's still read as on
     expect send("old laptop", "{line[pause..]}\r\nwho") == "{reply}{roll_call}"
 
     _ = write_bytes("old laptop", line[..pause], 1s)
-    _ = send("new laptop", "resume {code} {key}")
+    _ = send("new laptop", invitation.resume_line())
     expect write_bytes("old laptop", "", 1s).is_closed()
   })
 }
 
 test "a team's news goes only to its followers, and arrivals go to everyone" with scenarios {
   with_server(() => {
-    code = open_table("teacher", ["ann", "ben", "cat", "dan", "eve", "fay", "gus"])
-    steps: List<(Str, Str, Str)> = [
-      ("teacher", "seat ann ben cat", "teacher ann ben cat dan eve fay gus"),
-      ("teacher", "start", "teacher ann ben cat dan eve fay gus"),
-      ("teacher", "add dan eve fay", "teacher dan eve fay"),
-      ("teacher", "start", "teacher dan eve fay"),
-      ("ann", "acid 1", "ann ben cat gus"),
-      ("dan", "pass", "teacher dan eve fay"),
-      ("teacher", "seat gus eve fay", "teacher dan eve fay gus"),
-      ("ann", "pass", "ann ben cat"),
-      ("teacher", "hurry stomach", "teacher dan eve fay gus"),
+    invitation = open_table("teacher", both_teams + ["gus"])
+    everyone = both_teams + ["gus", "teacher"]
+    steps: List<(Str, Str, List<Text>)> = [
+      ("teacher", "seat ann ben cat", everyone),
+      ("teacher", "start", everyone),
+      ("teacher", "add dan eve fay", team_2 + ["teacher"]),
+      ("teacher", "start", team_2 + ["teacher"]),
+      ("ann", "acid 1", team_1 + ["gus"]),
+      ("dan", "pass", team_2 + ["teacher"]),
+      ("teacher", "seat gus eve fay", team_2 + ["gus", "teacher"]),
+      ("ann", "pass", team_1),
+      ("teacher", "hurry stomach", team_2 + ["gus", "teacher"]),
     ]
-    everyone = ["teacher", "ann", "ben", "cat", "dan", "eve", "fay", "gus"]
     for (sender, line, followers) in steps {
       story = send(sender, line)
       expect story != "" and not story.starts_with("!")
       for name in everyone {
-        expect receive(name) == if name != sender and followers.contains(name) { story } else { "" }
+        expect receive(name) == if name != sender and followers.has(name) { story } else { "" }
       }
     }
 
-    expect send("hal", "join {code} hal").contains("ben, your turn")
+    expect join(invitation, "hal").contains("ben, your turn")
     for name in everyone { expect receive(name) == "hal is here.\n" }
     close("fay")
     expect receive("ann") == "fay has left.\n"
-    expect send("fay", "join {code} fay").contains("fay, your turn")
+    expect join(invitation, "fay").contains("fay, your turn")
   })
 }
 
 test "`resume` keeps the teacher's choice of team, and a watcher who rejoins is back at team 1"
     with scenarios {
   with_server(() => {
-    (code, key) = open_with_key("teacher")
-    for name in "ann ben cat dan eve fay gus".words() { _ = send(name, "join {code} {name}") }
+    invitation = open_table("teacher", both_teams + ["gus"])
     _ = send("teacher", "seat ann ben cat\nstart\nadd dan eve fay\nstart\nwatch 1\nwatch 2")
     _ = send("gus", "watch 2")
     close("gus")
     if each(false, true) { close("teacher") }
-    expect send("gus", "join {code} gus").contains("ann, your turn")
-    expect send("new laptop", "resume {code} {key}").contains("dan, your turn")
+    expect join(invitation, "gus").contains("ann, your turn")
+    expect send("new laptop", invitation.resume_line()).contains("dan, your turn")
   })
 }
 
 test "everyone is shown `who` after a split" with scenarios {
   with_server(() => {
-    students = ["ann", "ben", "cat", "dan", "eve", "fay"]
-    _ = open_table("teacher", students)
+    _ = open_table("teacher", both_teams)
     shown = send("teacher", "split 3")
     expect shown.contains("Team 2:\nThe mouth is dan.\n") and shown == send("teacher", "who")
-    for name in students { expect receive(name) == shown }
+    for name in both_teams { expect receive(name) == shown }
   })
 }
 
 test "`start all` shows each team its own board, and tells the teacher which" with scenarios {
   with_server(() => {
-    _ = open_table("teacher", ["ann", "ben", "cat", "dan", "eve", "fay"])
+    _ = open_table("teacher", both_teams)
     _ = send("teacher", "split 3")
-    for name in ["ann", "dan"] { _ = receive(name) }
+    discard_news(["ann", "dan"])
     told = send("teacher", "start all")
     (first, second) = (receive("ann"), receive("dan"))
     expect told == "{first}Served teams: 1 2\n"
@@ -409,11 +375,10 @@ test "`start all` shows each team its own board, and tells the teacher which" wi
 
 test "the teacher gets one line when a team that they aren't following finishes" with scenarios {
   with_server(() => {
-    _ = open_table("teacher", ["ann", "ben", "cat", "dan", "eve", "fay"])
-    _ = send("teacher", "split 3\nstart all")
-    for name in ["dan", "eve", "fay"] { _ = send(name, "pass") }
+    _ = serve_both_teams()
+    for name in team_2 { _ = send(name, "pass") }
     expect receive("teacher") == "Team 2 finished: 0 of 15 letters absorbed.\n"
-    for name in ["ann", "ben", "cat"] { expect not send(name, "pass").contains("finished") }
+    for name in team_1 { expect not send(name, "pass").contains("finished") }
     seen = receive("teacher")
     expect seen.contains("=== After lunch ===") and not seen.contains("finished")
 
@@ -433,34 +398,14 @@ test "`help` lists the commands for a whole class" with scenarios {
   })
 }
 
-// The rounds in which a team of three absorbs a whole cheese sandwich.
-const winning_rounds: List<Text> = [
-  "play amylase bread\nacid 3\nacid 1\npass",
-  "play pepsin cheese\nbase 3\nbase 2\nbile\npass",
-  "play maltase bread\nplay trypsin cheese\nplay peptidase cheese\nplay lipase butter\npass",
-]
-
-fn discard_news(connections: Str) {
-  for name in connections.words() { _ = receive(name) }
-}
-
-fn expect_refusal(connection: Str, line: Str) {
-  _ = receive(connection)
-  reply = send(connection, line)
-  expect reply.starts_with("! ") and reply.count("\n") == 1
-}
-
 test "a lesson with three teams, from `split` to `resume`" with scenarios {
   with_server(() => {
-    (code, key) = open_with_key("teacher")
-    for name in "ann ben cat dan eve fay".words() { _ = send(name, "join {code} {name}") }
-    expect send("teacher", "split 3\nstart all").ends_with("\nServed teams: 1 2\n")
+    invitation = serve_both_teams()
     expect_refusal("teacher", "tally")
-    discard_news("ann ben cat dan eve fay")
     cut = send("dan", "play amylase bread")
     expect cut.contains("S=S S=S S=S")
     for name in ["eve", "fay"] { expect receive(name) == cut }
-    for name in ["teacher", "ann", "ben", "cat"] { expect receive(name) == "" }
+    for name in team_1 + ["teacher"] { expect receive(name) == "" }
     board = send("ann", "look")
     expect board.contains("S=S-S=S-S=S") and board.contains("(ann), at pH 7, no bile, has 4 moves.")
 
@@ -495,9 +440,9 @@ test "a lesson with three teams, from `split` to `resume`" with scenarios {
       """
 
     // Latecomers watch, and then become team 3.
-    for name in ["gus", "hal", "ivy"] { _ = send(name, "join {code} {name}") }
+    join_all(invitation, ["gus", "hal", "ivy"])
     expect send("gus", "watch 2").contains("3 tuna     P+P:P*P:P+P")
-    discard_news("dan hal")
+    discard_news(["dan", "hal"])
     move = send("dan", "acid 1")
     expect move.contains("pH 6") and receive("gus") == move and receive("hal") == ""
     expect_refusal("dan", "watch 1")
@@ -507,12 +452,12 @@ test "a lesson with three teams, from `split` to `resume`" with scenarios {
     expect send("teacher", "add gus hal ivy\nclass").ends_with("\nTeam 3: not started\n")
     expect send("teacher", "start club").contains("gus, your turn")
     for name in ["dan", "hal"] { expect receive(name).contains("club") == (name == "hal") }
-    discard_news("gus")
+    discard_news(["gus"])
     expect send("dan", "acid 1").contains("pH 5") and receive("gus") == ""
 
     _ = send("teacher", "watch 2")
     close("teacher")
-    expect send("teacher", "resume {code} {key}\nhurry mouth").contains("eve, your turn")
+    expect send("teacher", "{invitation.resume_line()}\nhurry mouth").contains("eve, your turn")
     expect send("teacher", "class") == """
       Team 1: cheese, finished, 0 of 15 absorbed
       Team 2: tuna, in the stomach (eve), 0 of 23 absorbed
@@ -526,15 +471,13 @@ test "sixty students play as twenty teams at once" with scenarios {
   set_time_limit(120s)
   with_server(() => {
     names = List.filled_by(60, n => "s{n.zero_pad(2)}")
-    code = open_table("teacher", names.map(name => name[..]))
+    invitation = open_table("teacher", names)
     expect send("teacher", "split 3").count("Team ") == 20
     close("s58")
-    expect send("late", "join {code} late").ends_with("! That table is full.\n")
-    expect send("s58", "join {code} s58").contains("s58 is here.")
+    expect join(invitation, "late").ends_with("! That table is full.\n")
+    expect join(invitation, "s58").contains("s58 is here.")
     _ = send("teacher", "start all")
-    _ = tasks.map_index(20, team => {
-      for position, round in winning_rounds { _ = send(names[team * 3 + position], round) }
-    })
+    _ = tasks.map_index(20, team => { _ = play_rounds(names[team * 3..], perfect_cheese) })
 
     seen = receive("teacher")
     expect seen.count("Snip!") == 6 and seen.count("finished: 15 of 15 letters absorbed.") == 19
@@ -545,8 +488,7 @@ test "sixty students play as twenty teams at once" with scenarios {
 test "a team's last pass and the teacher's `watch` at the same moment tell of the finish once"
     with scenarios {
   with_server(() => {
-    _ = open_table("teacher", ["ann", "ben", "cat", "dan", "eve", "fay"])
-    _ = send("teacher", "split 3\nstart all")
+    _ = serve_both_teams()
     for name in ["dan", "eve"] { _ = send(name, "pass") }
     (_, _, told) = simulate(
       only: [],
@@ -569,19 +511,18 @@ test "a team's last pass and the teacher's `watch` at the same moment tell of th
 
 test "a lesson in which two teams take back their slips" with scenarios {
   with_server(() => {
-    _ = open_table("teacher", ["ann", "ben", "cat", "dan", "eve", "fay"])
-    _ = send("teacher", "split 3\nstart all")
+    _ = serve_both_teams()
     expect send("ann", "help").contains("\n  undo ")
 
     // A wasted card comes back, and only the team's followers are told.
     expect_refusal("ann", "undo")
     expect send("ann", "play amylase 2").contains("Wasted")
-    discard_news("teacher ben cat dan eve fay")
+    discard_news(["teacher", "ben", "cat", "dan", "eve", "fay"])
     news = send("ann", "undo")
     expect news == "The mouth takes back: play amylase cheese\n{send("ann", "look")}"
     expect news.contains("(ann), at pH 7, no bile, has 4 moves.\n  2 amylase")
     for name in ["teacher", "ben", "cat"] { expect receive(name) == news }
-    for name in ["dan", "eve", "fay"] { expect receive(name) == "" }
+    for name in team_2 { expect receive(name) == "" }
 
     // An organ has just one.
     _ = send("ann", "play amylase bread\nacid 3")
@@ -617,7 +558,7 @@ test "a lesson in which two teams take back their slips" with scenarios {
     expect report.contains("intestine  pH 8, with bile  6 cuts, 9 absorbed\n")
     expect report.lines().filter(line => line.contains(" in the "))
       == ["    : peptidase in the intestine: it was ready, but wasn't played"]
-    discard_news("teacher")
+    discard_news(["teacher"])
     expect send("teacher", "tally") == """
       Games: 1, with 9 of 15 letters absorbed.
       peptidase missed 3, teams: 2
@@ -629,7 +570,7 @@ test "a lesson in which two teams take back their slips" with scenarios {
     _ = send("ben", "bile")
     _ = send("teacher", "watch 1\nseat ann cat ben")
     expect_refusal("ben", "undo")
-    discard_news("cat")
+    discard_news(["cat"])
     board = send("cat", "undo")
     expect board.starts_with("The stomach takes back: bile\n")
     expect board.contains("(cat), at pH 3, no bile, has 5 moves.")
@@ -644,7 +585,7 @@ test "a lesson in which two teams take back their slips" with scenarios {
 
 test "an `undo` that crosses with `hurry` never takes back the next organ's move" with scenarios {
   with_server(() => {
-    _ = serve_lunch()
+    _ = serve_one_team()
     _ = send("ann", "acid 3")
     _ = simulate(
       only: [],
@@ -678,9 +619,9 @@ fn take_news(client: net.Conn, max_size: Int = 1 << 20) -> Text {
   news.utf8_lossy()
 }
 
-fn join_by_socket(code: Str, name: Str) -> net.Conn {
+fn join_by_socket(invitation: Invitation, name: Str) -> net.Conn {
   client = net.connect("127.0.0.1", scenarios.port)
-  client.add("join {code} {name}\n")
+  client.add("{invitation.join_line(name)}\n")
   expect take_news(client).contains("{name} is here.")
   client
 }
@@ -702,8 +643,8 @@ test "a player who takes no news loses their connection, and gets back to a full
   has_more_news = each(true, false)
   with_server(() => {
     others = List.filled_by(60, n => "s{(n + 1).zero_pad(2)}").filter(name => name != "s02")
-    code = open_table("teacher", others.map(name => name[..]))
-    lost = join_by_socket(code, "s02")
+    invitation = open_table("teacher", others)
+    lost = join_by_socket(invitation, "s02")
     _ = send("teacher", "split 3\nstart all")
     _ = fill_receive_buffer(lost)
     passed_at = checkpoint().at
@@ -713,14 +654,14 @@ test "a player who takes no news loses their connection, and gets back to a full
       if has_more_news {
         _ = send("s60", "quit")
         close("s60")
-        _ = send("s60", "join {code} s60")
+        _ = join(invitation, "s60")
       }
     }
 
     expect receive("teacher").contains("s02 has left.\n") and checkpoint().at - passed_at < 75_000
     expect send("teacher", "class")
       .starts_with("Team 1: cheese, in the stomach (s02, away), 0 of 15 absorbed\n")
-    expect send("s02", "join {code} s02").contains("s02, your turn")
+    expect join(invitation, "s02").contains("s02, your turn")
     expect send("s02", "base 3") == "! The pH has to stay from 1 to 9.\n"  // It's at pH 7.
     expect send("s02", "base 2").starts_with("The stomach calls for bicarbonate.")
     expect not send("teacher", "who").contains("away")
@@ -776,7 +717,7 @@ fn expect_to_be_put_out_only_for_missed_news(steps: [(Traffic, Pause)]) {
   with_server(() => {
     socket = join_by_socket(open_table("teacher", ["ann", "cat"]), "ben")
     var ben = Reader { unread: fill_receive_buffer(socket), socket }
-    discard_news("teacher")
+    discard_news(["teacher"])
     for (traffic, pause) in steps + [(:nothing, 50), (:nothing, 25)] {
       ben.act(traffic)
       for _ in 0..=pause {
@@ -803,26 +744,16 @@ test "neither a flood of news nor a slow reader changes that" with scenarios {
   expect_to_be_put_out_only_for_missed_news(steps)
 }
 
-fn quit(connections: Str) {
-  for name in connections.words() {
-    expect send(name, "quit").ends_with("Goodbye.\n")
-    close(name)
-  }
-}
-
 test "a lesson in which a team goes home" with scenarios {
   with_server(() => {
-    code = open_table("teacher", ["ann", "ben", "cat", "dan", "eve", "fay"])
+    invitation = open_table("teacher", both_teams)
     expect send("teacher", "split 3") == receive("ann")
     expect send("teacher", "start all").ends_with("\nServed teams: 1 2\n")
 
     // Team 1 absorbs everything, and team 2 forgets the bile and goes home.
-    for position, round in winning_rounds {
-      _ = send(["ann", "ben", "cat"][position], round)
-      _ = send(["dan", "eve", "fay"][position], round.replace("bile\n", ""))
-    }
-
-    quit("dan eve fay")
+    _ = play_rounds(team_1, perfect_cheese)
+    _ = play_rounds(team_2, perfect_cheese.map(round => round.replace("bile\n", "")))
+    quit(team_2)
     expect send("teacher", "start all tuna")
       .ends_with("\nServed teams: 1\nSkipped, with nobody here: 2\n")
     expect_refusal("teacher", "start all")
@@ -835,7 +766,7 @@ test "a lesson in which a team goes home" with scenarios {
     // Only the teacher is shown the results that `split` forgets, and only if it's accepted.
     expect_refusal("teacher", "split 3")
     _ = send("teacher", "hurry mouth\nhurry stomach\nhurry intestine")
-    discard_news("ann ben cat")
+    discard_news(team_1)
     results = """
       Before the split:
       Games: 2, with 12 of 38 letters absorbed.
@@ -850,33 +781,31 @@ test "a lesson in which a team goes home" with scenarios {
     shown = send("teacher", "split 3")
     roll_call = send("teacher", "who")
     expect shown == results + roll_call
-    for name in ["ann", "ben", "cat"] { expect receive(name) == roll_call }
+    for name in team_1 { expect receive(name) == roll_call }
     expect_refusal("teacher", "tally")
 
     // Plain `start` serves a team whoever is here, and one student is enough for `start all`.
-    for name in ["dan", "eve", "fay"] { _ = send(name, "join {code} {name}") }
+    join_all(invitation, team_2)
     _ = send("teacher", "add dan eve fay")
-    quit("ann ben cat dan eve fay")
+    quit(both_teams)
     expect_refusal("teacher", "start all")
     expect send("teacher", "start").contains("dan, your turn")
-    _ = send("cat", "join {code} cat")
-    discard_news("teacher")
+    _ = join(invitation, "cat")
+    discard_news(["teacher"])
     expect send("teacher", "start all") == "Served teams: 1\n"
   })
 }
 
-// Opens a table, serves a lunch there if asked to, and has everyone leave. Returns the line that
-// resumes it.
-fn desert_table(has_lunch: Bool) -> Text {
-  (code, key) = open_with_key("teacher")
+// Opens a table, serves a lunch there if asked to, and has everyone leave.
+fn desert_table(has_lunch: Bool) -> Invitation {
+  invitation = open_table("teacher", if has_lunch { team_1 } else { [] })
   if has_lunch {
-    for name in ["ann", "ben", "cat"] { _ = send(name, "join {code} {name}") }
     expect send("teacher", "split 3\nstart\nhurry mouth").contains("[STOMACH]")
-    for name in ["ann", "ben", "cat"] { close(name) }
+    for name in team_1 { close(name) }
   }
 
-  quit("teacher")
-  "resume {code} {key}"
+  quit(["teacher"])
+  invitation
 }
 
 const no_such_table: Str = "! No table has that code.\n"
@@ -884,11 +813,11 @@ const no_such_table: Str = "! No table has that code.\n"
 test "tables that hold no game close each other, and not one with food inside" with scenarios {
   with_server(() => {
     real = desert_table(has_lunch: true)
-    var empty = List<Text>()
+    var empty = List<Invitation>()
     for _ in 0..1001 { empty.push(desert_table(has_lunch: false)) }
-    expect send("first", empty[0]).ends_with(no_such_table)
-    expect send("second", empty[1]).contains("The teacher is here.")
-    expect send("teacher", real).contains("[STOMACH]")
+    expect send("first", empty[0].resume_line()).ends_with(no_such_table)
+    expect send("second", empty[1].resume_line()).contains("The teacher is here.")
+    expect send("teacher", real.resume_line()).contains("[STOMACH]")
   })
 }
 
@@ -896,17 +825,16 @@ test "a hundred tables with a game are kept, and they close none without" with s
   with_server(() => {
     empty = desert_table(has_lunch: false)
     forgotten = desert_table(has_lunch: true)
-    (code, _) = forgotten.trim_prefix("resume ").cut(' ')
-    for name in ["ann", "ben", "cat"] { _ = send(name, "join {code} {name}") }
-    expect send("teacher", "{forgotten}\nhurry stomach\nhurry intestine\nsplit 3")
+    join_all(forgotten, team_1)
+    expect send("teacher", "{forgotten.resume_line()}\nhurry stomach\nhurry intestine\nsplit 3")
       .contains("Before the split:")
-    quit("teacher ann ben cat")
+    quit(team_1 + ["teacher"])
 
-    var served = List<Text>()
+    var served = List<Invitation>()
     for _ in 0..101 { served.push(desert_table(has_lunch: true)) }
-    expect send("first", served[0]).ends_with(no_such_table)
+    expect send("first", served[0].resume_line()).ends_with(no_such_table)
     for index, kept in [served[1], empty, forgotten] {
-      expect send("teacher {index}", kept).contains("The teacher is here.")
+      expect send("teacher {index}", kept.resume_line()).contains("The teacher is here.")
     }
   })
 }
