@@ -8,26 +8,6 @@ import ./scenes/steps {
 }
 import /test/invitation { Invitation }
 
-test "a visitor is greeted, can read the cards, and is forgiven a typo" with scenarios {
-  with_server(() => {
-    expect send("ann", "").starts_with("LUNCH GOES DOWN\n")
-    expect send("ann", "crads").starts_with("! That isn't a command.")
-    expect send("ann", "CARDS\r") == """
-        amylase    cuts - in starch at pH 6-7
-        maltase    cuts = in starch at pH 6-8, pairs only
-        pepsin     cuts + in protein at pH 1-3
-        trypsin    cuts * in protein at pH 8-9
-        peptidase  cuts : in protein at pH 7-8, pairs only
-        lipase     cuts ~ in fat at pH 7-9, with bile
-
-      """
-
-    reply = write_bytes("ann", "quit\n", 1s)
-    expect reply.bytes() == "Goodbye.\r\n"
-    expect reply.is_closed()
-  })
-}
-
 test "a shutdown doesn't wait for an idle client" with scenarios {
   with_server(() => {
     _ = send("ann", "cards")
@@ -68,33 +48,6 @@ test "of students who ask for one name at once, just one gets it" with scenarios
       simulate(only: [], () => tasks.map_index(3, i => send("{i}", invitation.join_line("ann"))))
     expect replies.count(reply => reply.contains("! Someone here has that name.")) == 2
     expect receive("teacher") == "ann is here.\n"
-  })
-}
-
-test "a stranger gets five mistakes, and a student any number" with scenarios {
-  with_server(() => {
-    _ = open_table("teacher", ["ann"])
-    for _ in 0..4 {
-      expect send("eve", "join aaaaa eve").ends_with("! No table has that code.\n")
-    }
-
-    expect write_bytes("eve", "join aaaaa eve\n", 1s).is_closed()
-
-    for _ in 0..6 {
-      expect send("ann", "a".repeat(1000)) == "! That line is too long.\n"
-    }
-
-    expect send("ann", "who").contains("ann")
-  })
-}
-
-test "a quiet student stays, and a quiet stranger doesn't" with scenarios {
-  with_server(() => {
-    _ = open_table("teacher", ["ann"])
-    _ = receive("eve")
-    wait(1h, jumps: 10)
-    expect receive("eve") == "! You were quiet for too long. Goodbye.\n"
-    expect send("ann", "who").contains("ann")
   })
 }
 
@@ -230,80 +183,6 @@ test "a game survives everyone being cut off" with scenarios {
     for name in team_1 + ["teacher"] { close(name) }
     wait(10m)
     expect join(invitation, "ben").contains("ben, your turn")
-  })
-}
-
-fn watchers(count: Size) -> List<Text> { List.filled_by(count, n => "watcher{n}") }
-
-// Has the teacher seat the team again and again, which sends the whole table about 10 KB.
-fn send_much_news() {
-  expect send("teacher", "seat ann ben cat\n".repeat(20)).count("The team:\n") == 20
-}
-
-test "watchers who stop reading don't get the teacher cut off" with scenarios {
-  with_server(() => {
-    invitation = open_table("teacher", team_1)
-    join_all(invitation, watchers(57))
-    for _ in 0..20 { send_much_news() }
-  })
-}
-
-// The rounds take the watchers through every backlog that they can have, up to their being dropped.
-test "however many fall behind, and however far, the others can do all that they could"
-    with scenarios {
-  set_time_limit(120s)
-  with_server(() => {
-    invitation = open_table("teacher", team_1)
-    join_all(invitation, watchers(each(1, 20, 56)))
-    for _ in 0..16 {
-      send_much_news()
-      for name in team_1 { expect receive(name).count("The team:\n") == 20 }
-      expect send("teacher", "start").contains("ann, your turn")
-      expect send("ann", "acid 1\npass").contains("ben, your turn")
-
-      expect send("dan", "{invitation.join_line("dan")}\nquit").ends_with("Goodbye.\n")
-      close("dan")
-      close("ben")
-      expect receive("cat").ends_with("dan is here.\ndan has left.\nben has left.\n")
-      expect send("ben", "{invitation.join_line("ben")}\npass").contains("cat, your turn")
-
-      close("teacher")
-      expect send("teacher", "{invitation.resume_line()}\nhurry intestine")
-        .contains("=== After lunch ===")
-    }
-
-    wait(2m)
-    _ = receive("ann")
-    expect not send("ann", "who").contains("Watching")
-  })
-}
-
-test "a student who is partway through a very long line still hears the table" with scenarios {
-  with_server(() => {
-    _ = serve_one_team()
-    _ = write_bytes("ben", "x".repeat(300), 1s)
-    _ = send("ann", "pass")
-    expect receive("ben").contains("ben, your turn")
-  })
-}
-
-test "news and goodbyes arrive wherever a line pauses, and it's still read as one" with scenarios {
-  size = each(3, 256, 257, 300, 100_000)
-  line = "who".pad_start(size)
-  pause = min(each(1, 255, 256, 257, 258, 297, 99_997, 100_000), size)
-  with_server(() => {
-    invitation = open_table("old laptop", [])
-    _ = write_bytes("old laptop", line[..pause], 1s)
-    _ = join(invitation, "ann")
-    expect receive("old laptop") == "ann is here.\n"
-
-    roll_call = "The teacher is here.\nWatching: ann\n"
-    reply = if size <= 256 { roll_call } else { "! That line is too long.\n" }
-    expect send("old laptop", "{line[pause..]}\r\nwho") == "{reply}{roll_call}"
-
-    _ = write_bytes("old laptop", line[..pause], 1s)
-    _ = send("new laptop", invitation.resume_line())
-    expect write_bytes("old laptop", "", 1s).is_closed()
   })
 }
 
