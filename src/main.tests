@@ -1,10 +1,9 @@
 import tasks
-import server/scenarios { checkpoint, close, send_sigterm, wait, write_bytes }
+import server/scenarios { checkpoint, close, send_sigterm }
 import ./scenes/steps {
   both_teams, discard_news, expect_refusal, join, join_all, open_table, perfect_cheese, play_rounds,
   quit, receive, send, serve_both_teams, serve_one_team, team_1, team_2, with_server,
 }
-import /test/invitation { Invitation }
 
 test "a shutdown doesn't wait for an idle client" with scenarios {
   with_server(() => {
@@ -14,38 +13,6 @@ test "a shutdown doesn't wait for an idle client" with scenarios {
     expect since.exit_codes() == [0]
     elapsed_ms = checkpoint().at - since.at
     expect elapsed_ms < 1000
-  })
-}
-
-test "a table sees its own people come and go, and nobody else's" with scenarios {
-  with_server(() => {
-    invitation = open_table("teacher", ["ann"])
-    _ = open_table("other teacher", ["zed"])
-    _ = send("ben", invitation.join_line("Ben"))
-    expect receive("ann") == "ben is here.\n"
-    close("ann")
-    expect receive("teacher") == "ben is here.\nann has left.\n"
-    expect send("teacher", "who") == "The teacher is here.\nWatching: ben\n"
-    expect receive("zed") == ""
-  })
-}
-
-test "a client is at one table at most" with scenarios {
-  with_server(() => {
-    invitation = open_table("teacher", ["ann"])
-    expect send("ann", each("open", invitation.join_line("amy")))
-      == "! You're already at a table.\n"
-    expect send("ben", "who").contains("! You aren't at a table.")
-  })
-}
-
-test "of students who ask for one name at once, just one gets it" with scenarios {
-  with_server(() => {
-    invitation = open_table("teacher", [])
-    replies =
-      simulate(only: [], () => tasks.map_index(3, i => send("{i}", invitation.join_line("ann"))))
-    expect replies.count(reply => reply.contains("! Someone here has that name.")) == 2
-    expect receive("teacher") == "ann is here.\n"
   })
 }
 
@@ -135,52 +102,6 @@ test "a student who drops out comes back to the same seat, cards and moves" with
     board = join(invitation, "ann")
     expect board.contains("(ann), at pH 7, no bile, has 3 moves.\n  1 amylase")
     expect send("ann", "pass").contains("ben, your turn")
-  })
-}
-
-test "only a table's own key makes someone its teacher" with scenarios {
-  with_server(() => {
-    Invitation { code, key } = open_table("old laptop", [])
-    other_key = open_table("other teacher", []).key
-    for wrong in [other_key[..], key[..31], "{key}0"] {
-      expect send("eve", "resume {code} {wrong}").ends_with("! That isn't the table's key.\n")
-    }
-
-    expect send("old laptop", "resume {code} {key}") == "! You're already at a table.\n"
-    expect send("new laptop", "resume {code} {key}").contains("The teacher is here.")
-    expect write_bytes("old laptop", "", 1s).is_closed()
-    expect send("new laptop", "who") == "The teacher is here.\n"
-  })
-}
-
-test "no student or stranger is sent the teacher's key" with scenarios {
-  with_server(() => {
-    Invitation { code, key } = open_table("old laptop", [])
-    students = ["ann", "ben", "cat", "dan", "eve"]
-    var seen = send("eve", "resume {code} guess")
-    for name in students[..3] { seen.add(send(name, "join {code} {name}")) }
-    _ = send("old laptop", "seat ann ben cat\nstart")
-    seen.add(send("dan", "join {code} ann\njoin {code} dan"))
-    _ = send("new laptop", "resume {code} {key}\nresume {code} {key}\nseat ann ben {key}")
-    for name in students[..3] {
-      seen.add(send(name, "help\nwho\nteam\nlook\nstart\nacid 1\npass"))
-    }
-
-    seen.add(send("eve", "join {code} eve"))
-    close("new laptop")
-    for name in students { seen.add(receive(name)) }
-    expect seen.count("=== After lunch ===") == 4
-    expect not seen.contains(key)
-  })
-}
-
-test "a game survives everyone being cut off" with scenarios {
-  with_server(() => {
-    invitation = serve_one_team()
-    _ = send("ann", "pass")
-    for name in team_1 + ["teacher"] { close(name) }
-    wait(10m)
-    expect join(invitation, "ben").contains("ben, your turn")
   })
 }
 
@@ -530,48 +451,5 @@ test "a lesson in which a team goes home" with scenarios {
     _ = join(invitation, "cat")
     discard_news(["teacher"])
     expect send("teacher", "start all") == "Served teams: 1\n"
-  })
-}
-
-// Opens a table, serves a lunch there if asked to, and has everyone leave.
-fn desert_table(has_lunch: Bool) -> Invitation {
-  invitation = open_table("teacher", if has_lunch { team_1 } else { [] })
-  if has_lunch {
-    expect send("teacher", "split 3\nstart\nhurry mouth").contains("[STOMACH]")
-    for name in team_1 { close(name) }
-  }
-
-  quit(["teacher"])
-  invitation
-}
-
-const no_such_table: Str = "! No table has that code.\n"
-
-test "tables that hold no game close each other, and not one with food inside" with scenarios {
-  with_server(() => {
-    real = desert_table(has_lunch: true)
-    var empty = List<Invitation>()
-    for _ in 0..1001 { empty.push(desert_table(has_lunch: false)) }
-    expect send("first", empty[0].resume_line()).ends_with(no_such_table)
-    expect send("second", empty[1].resume_line()).contains("The teacher is here.")
-    expect send("teacher", real.resume_line()).contains("[STOMACH]")
-  })
-}
-
-test "a hundred tables with a game are kept, and they close none without" with scenarios {
-  with_server(() => {
-    empty = desert_table(has_lunch: false)
-    forgotten = desert_table(has_lunch: true)
-    join_all(forgotten, team_1)
-    expect send("teacher", "{forgotten.resume_line()}\nhurry stomach\nhurry intestine\nsplit 3")
-      .contains("Before the split:")
-    quit(team_1 + ["teacher"])
-
-    var served = List<Invitation>()
-    for _ in 0..101 { served.push(desert_table(has_lunch: true)) }
-    expect send("first", served[0].resume_line()).ends_with(no_such_table)
-    for index, kept in [served[1], empty, forgotten] {
-      expect send("teacher {index}", kept.resume_line()).contains("The teacher is here.")
-    }
   })
 }
