@@ -16,97 +16,6 @@ test "a shutdown doesn't wait for an idle client" with scenarios {
   })
 }
 
-test "a team's news goes only to its followers, and arrivals go to everyone" with scenarios {
-  with_server(() => {
-    invitation = open_table("teacher", both_teams + ["gus"])
-    everyone = both_teams + ["gus", "teacher"]
-    steps: List<(Str, Str, List<Text>)> = [
-      ("teacher", "seat ann ben cat", everyone),
-      ("teacher", "start", everyone),
-      ("teacher", "add dan eve fay", team_2 + ["teacher"]),
-      ("teacher", "start", team_2 + ["teacher"]),
-      ("ann", "acid 1", team_1 + ["gus"]),
-      ("dan", "pass", team_2 + ["teacher"]),
-      ("teacher", "seat gus eve fay", team_2 + ["gus", "teacher"]),
-      ("ann", "pass", team_1),
-      ("teacher", "hurry stomach", team_2 + ["gus", "teacher"]),
-    ]
-    for (sender, line, followers) in steps {
-      story = send(sender, line)
-      expect story != "" and not story.starts_with("!")
-      for name in everyone {
-        expect receive(name) == if name != sender and followers.has(name) { story } else { "" }
-      }
-    }
-
-    expect join(invitation, "hal").contains("ben, your turn")
-    for name in everyone { expect receive(name) == "hal is here.\n" }
-    close("fay")
-    expect receive("ann") == "fay has left.\n"
-    expect join(invitation, "fay").contains("fay, your turn")
-  })
-}
-
-test "`resume` keeps the teacher's choice of team, and a watcher who rejoins is back at team 1"
-    with scenarios {
-  with_server(() => {
-    invitation = open_table("teacher", both_teams + ["gus"])
-    _ = send("teacher", "seat ann ben cat\nstart\nadd dan eve fay\nstart\nwatch 1\nwatch 2")
-    _ = send("gus", "watch 2")
-    close("gus")
-    if each(false, true) { close("teacher") }
-    expect join(invitation, "gus").contains("ann, your turn")
-    expect send("new laptop", invitation.resume_line()).contains("dan, your turn")
-  })
-}
-
-test "everyone is shown `who` after a split" with scenarios {
-  with_server(() => {
-    _ = open_table("teacher", both_teams)
-    shown = send("teacher", "split 3")
-    expect shown.contains("Team 2:\nThe mouth is dan.\n") and shown == send("teacher", "who")
-    for name in both_teams { expect receive(name) == shown }
-  })
-}
-
-test "`start all` shows each team its own board, and tells the teacher which" with scenarios {
-  with_server(() => {
-    _ = open_table("teacher", both_teams)
-    _ = send("teacher", "split 3")
-    discard_news(["ann", "dan"])
-    told = send("teacher", "start all")
-    (first, second) = (receive("ann"), receive("dan"))
-    expect told == "{first}Served teams: 1 2\n"
-    expect first.starts_with("Lunch is a cheese sandwich.") and first.count("=== Round") == 1
-    expect second == first.replace("ann", "dan").replace("ben", "eve")
-  })
-}
-
-test "the teacher gets one line when a team that they aren't following finishes" with scenarios {
-  with_server(() => {
-    _ = serve_both_teams()
-    for name in team_2 { _ = send(name, "pass") }
-    expect receive("teacher") == "Team 2 finished: 0 of 15 letters absorbed.\n"
-    for name in team_1 { expect not send(name, "pass").contains("finished") }
-    seen = receive("teacher")
-    expect seen.contains("=== After lunch ===") and not seen.contains("finished")
-
-    _ = send("teacher", "start all")
-    close("teacher")
-    for name in ["dan", "eve"] { _ = send(name, "pass") }
-    expect send("fay", "pass").ends_with("The teacher can `start` another.\n")
-  })
-}
-
-test "`help` lists the commands for a whole class" with scenarios {
-  with_server(() => {
-    help = send("ann", "help")
-    for line in ["split N", "add NAME...", "watch N", "start all [SANDWICH]", "class", "tally"] {
-      expect help.contains("\n  {line}")
-    }
-  })
-}
-
 test "a lesson with three teams, from `split` to `resume`" with scenarios {
   with_server(() => {
     invitation = serve_both_teams()
@@ -171,48 +80,6 @@ test "a lesson with three teams, from `split` to `resume`" with scenarios {
       Team 1: cheese, finished, 0 of 15 absorbed
       Team 2: tuna, in the stomach (eve), 0 of 23 absorbed
       Team 3: club, in the mouth (gus), 0 of 32 absorbed
-
-      """
-  })
-}
-
-test "sixty students play as twenty teams at once" with scenarios {
-  set_time_limit(120s)
-  with_server(() => {
-    names = List.filled_by(60, n => "s{n.zero_pad(2)}")
-    invitation = open_table("teacher", names)
-    expect send("teacher", "split 3").count("Team ") == 20
-    close("s58")
-    expect join(invitation, "late").ends_with("! That table is full.\n")
-    expect join(invitation, "s58").contains("s58 is here.")
-    _ = send("teacher", "start all")
-    _ = tasks.map_index(20, team => { _ = play_rounds(names[team * 3..], perfect_cheese) })
-
-    seen = receive("teacher")
-    expect seen.count("Snip!") == 6 and seen.count("finished: 15 of 15 letters absorbed.") == 19
-    expect send("teacher", "tally") == "Games: 20, with 300 of 300 letters absorbed.\n"
-  })
-}
-
-test "a team's last pass and the teacher's `watch` at the same moment tell of the finish once"
-    with scenarios {
-  with_server(() => {
-    _ = serve_both_teams()
-    for name in ["dan", "eve"] { _ = send(name, "pass") }
-    (_, _, told) = simulate(
-      only: [],
-      () => tasks.all(
-        () => send("fay", "pass"),
-        () => send("ann", "pass"),
-        () => send("teacher", "watch 2"),
-      ),
-    )
-    seen = told + receive("teacher")
-    expect seen.count("=== After lunch ===") == 1
-    expect seen.contains("Team 2 finished") != seen.contains("The intestine absorbs")
-    expect send("teacher", "class") == """
-      Team 1: cheese, in the stomach (ben), 0 of 15 absorbed
-      Team 2: cheese, finished, 0 of 15 absorbed
 
       """
   })

@@ -1,0 +1,90 @@
+// Who follows which team at a table with several, and so who hears what.
+import tasks
+import server/scenarios { close }
+import ./steps {
+  both_teams, join, open_table, receive, send, serve_both_teams, team_1, team_2, with_server,
+}
+
+test "a team's news goes only to its followers, and arrivals go to everyone" with scenarios {
+  with_server(() => {
+    invitation = open_table("teacher", both_teams + ["gus"])
+    everyone = both_teams + ["gus", "teacher"]
+    steps: List<(Str, Str, List<Text>)> = [
+      ("teacher", "seat ann ben cat", everyone),
+      ("teacher", "start", everyone),
+      ("teacher", "add dan eve fay", team_2 + ["teacher"]),
+      ("teacher", "start", team_2 + ["teacher"]),
+      ("ann", "acid 1", team_1 + ["gus"]),
+      ("dan", "pass", team_2 + ["teacher"]),
+      ("teacher", "seat gus eve fay", team_2 + ["gus", "teacher"]),
+      ("ann", "pass", team_1),
+      ("teacher", "hurry stomach", team_2 + ["gus", "teacher"]),
+    ]
+    for (sender, line, followers) in steps {
+      story = send(sender, line)
+      expect story != "" and not story.starts_with("!")
+      for name in everyone {
+        expect receive(name) == if name != sender and followers.has(name) { story } else { "" }
+      }
+    }
+
+    expect join(invitation, "hal").contains("ben, your turn")
+    for name in everyone { expect receive(name) == "hal is here.\n" }
+    close("fay")
+    expect receive("ann") == "fay has left.\n"
+    expect join(invitation, "fay").contains("fay, your turn")
+  })
+}
+
+test "`resume` keeps the teacher's choice of team, and a watcher who rejoins is back at team 1"
+    with scenarios {
+  with_server(() => {
+    invitation = open_table("teacher", both_teams + ["gus"])
+    _ = send("teacher", "seat ann ben cat\nstart\nadd dan eve fay\nstart\nwatch 1\nwatch 2")
+    _ = send("gus", "watch 2")
+    close("gus")
+    if each(false, true) { close("teacher") }
+    expect join(invitation, "gus").contains("ann, your turn")
+    expect send("new laptop", invitation.resume_line()).contains("dan, your turn")
+  })
+}
+
+test "the teacher gets one line when a team that they aren't following finishes" with scenarios {
+  with_server(() => {
+    _ = serve_both_teams()
+    for name in team_2 { _ = send(name, "pass") }
+    expect receive("teacher") == "Team 2 finished: 0 of 15 letters absorbed.\n"
+    for name in team_1 { expect not send(name, "pass").contains("finished") }
+    seen = receive("teacher")
+    expect seen.contains("=== After lunch ===") and not seen.contains("finished")
+
+    _ = send("teacher", "start all")
+    close("teacher")
+    for name in ["dan", "eve"] { _ = send(name, "pass") }
+    expect send("fay", "pass").ends_with("The teacher can `start` another.\n")
+  })
+}
+
+test "a team's last pass and the teacher's `watch` at the same moment tell of the finish once"
+    with scenarios {
+  with_server(() => {
+    _ = serve_both_teams()
+    for name in ["dan", "eve"] { _ = send(name, "pass") }
+    (_, _, told) = simulate(
+      only: [],
+      () => tasks.all(
+        () => send("fay", "pass"),
+        () => send("ann", "pass"),
+        () => send("teacher", "watch 2"),
+      ),
+    )
+    seen = told + receive("teacher")
+    expect seen.count("=== After lunch ===") == 1
+    expect seen.contains("Team 2 finished") != seen.contains("The intestine absorbs")
+    expect send("teacher", "class") == """
+      Team 1: cheese, in the stomach (ben), 0 of 15 absorbed
+      Team 2: cheese, finished, 0 of 15 absorbed
+
+      """
+  })
+}
