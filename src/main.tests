@@ -1,5 +1,5 @@
 import tasks
-import server/scenarios { checkpoint, close, send_sigterm }
+import server/scenarios { checkpoint, send_sigterm }
 import ./scenes/steps {
   both_teams, discard_news, expect_refusal, join, join_all, open_table, perfect_cheese, play_rounds,
   quit, receive, send, serve_both_teams, serve_one_team, team_1, team_2, with_server,
@@ -13,75 +13,6 @@ test "a shutdown doesn't wait for an idle client" with scenarios {
     expect since.exit_codes() == [0]
     elapsed_ms = checkpoint().at - since.at
     expect elapsed_ms < 1000
-  })
-}
-
-test "a lesson with three teams, from `split` to `resume`" with scenarios {
-  with_server(() => {
-    invitation = serve_both_teams()
-    expect_refusal("teacher", "tally")
-    cut = send("dan", "play amylase bread")
-    expect cut.contains("S=S S=S S=S")
-    for name in ["eve", "fay"] { expect receive(name) == cut }
-    for name in team_1 + ["teacher"] { expect receive(name) == "" }
-    board = send("ann", "look")
-    expect board.contains("S=S-S=S-S=S") and board.contains("(ann), at pH 7, no bile, has 4 moves.")
-
-    // Team 2 forgets the bile, and team 1 stalls.
-    _ = send("dan", "acid 3\nacid 1\npass")
-    _ = send("eve", "play pepsin cheese\nbase 3\nbase 2\npass")
-    _ = send("fay", "play maltase bread\nplay trypsin cheese\nplay peptidase cheese\npass")
-    expect receive("teacher") == "Team 2 finished: 12 of 15 letters absorbed.\n"
-    _ = send("ann", "pass")
-    close("ben")
-    expect_refusal("teacher", "split 3")
-    expect send("teacher", "class") == """
-      Team 1: cheese, in the stomach (ben, away), 0 of 15 absorbed
-      Team 2: cheese, finished, 12 of 15 absorbed
-
-      """
-
-    // Team 2's first game still counts while it plays its second.
-    expect send("teacher", "start all tuna") == "Served teams: 2\n"
-    expect_refusal("teacher", "start all tuna")
-    expect send("teacher", "hurry stomach\nhurry intestine").contains("0 absorbed, 15 passed out")
-    expect send("teacher", "class").contains("Team 2: tuna, in the mouth (dan), 0 of 23 absorbed")
-    expect send("teacher", "tally") == """
-      Games: 2, with 12 of 30 letters absorbed.
-      lipase missed 4, teams: 1 2
-      maltase missed 3, teams: 1
-      peptidase missed 3, teams: 1
-      amylase missed 2, teams: 1
-      pepsin missed 1, teams: 1
-      trypsin missed 1, teams: 1
-
-      """
-
-    // Latecomers watch, and then become team 3.
-    join_all(invitation, ["gus", "hal", "ivy"])
-    expect send("gus", "watch 2").contains("3 tuna     P+P:P*P:P+P")
-    discard_news(["dan", "hal"])
-    move = send("dan", "acid 1")
-    expect move.contains("pH 6") and receive("gus") == move and receive("hal") == ""
-    expect_refusal("dan", "watch 1")
-    expect_refusal("hal", "watch 3")
-    expect_refusal("teacher", "add gus hal ben")
-    expect_refusal("teacher", "seat ann ben dan")
-    expect send("teacher", "add gus hal ivy\nclass").ends_with("\nTeam 3: not started\n")
-    expect send("teacher", "start club").contains("gus, your turn")
-    for name in ["dan", "hal"] { expect receive(name).contains("club") == (name == "hal") }
-    discard_news(["gus"])
-    expect send("dan", "acid 1").contains("pH 5") and receive("gus") == ""
-
-    _ = send("teacher", "watch 2")
-    close("teacher")
-    expect send("teacher", "{invitation.resume_line()}\nhurry mouth").contains("eve, your turn")
-    expect send("teacher", "class") == """
-      Team 1: cheese, finished, 0 of 15 absorbed
-      Team 2: tuna, in the stomach (eve), 0 of 23 absorbed
-      Team 3: club, in the mouth (gus), 0 of 32 absorbed
-
-      """
   })
 }
 

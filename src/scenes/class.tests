@@ -2,8 +2,8 @@
 import tasks
 import server/scenarios { close }
 import ./steps {
-  both_teams, discard_news, join, open_table, perfect_cheese, play_rounds, receive, send,
-  with_server,
+  both_teams, cheese_without_bile, discard_news, expect_refusal, join, open_table, perfect_cheese,
+  play_rounds, receive, send, serve_both_teams, team_2, with_server,
 }
 
 test "`help` lists the commands for a whole class" with scenarios {
@@ -52,5 +52,59 @@ test "sixty students play as twenty teams at once" with scenarios {
     seen = receive("teacher")
     expect seen.count("Snip!") == 6 and seen.count("finished: 15 of 15 letters absorbed.") == 19
     expect send("teacher", "tally") == "Games: 20, with 300 of 300 letters absorbed.\n"
+  })
+}
+
+// Team 2 forgets the bile, and finishes. Team 1 stalls in the stomach, since ben is cut off.
+fn finish_team_2_and_stall_team_1() {
+  _ = play_rounds(team_2, cheese_without_bile)
+  expect receive("teacher") == "Team 2 finished: 12 of 15 letters absorbed.\n"
+  _ = send("ann", "pass")
+  close("ben")
+  discard_news(["teacher"])
+}
+
+test "`class` shows a team that's waiting for an absent player, and it holds up `split`"
+    with scenarios {
+  with_server(() => {
+    _ = serve_both_teams()
+    finish_team_2_and_stall_team_1()
+    expect_refusal("teacher", "split 3")
+    expect send("teacher", "class") == """
+      Team 1: cheese, in the stomach (ben, away), 0 of 15 absorbed
+      Team 2: cheese, finished, 12 of 15 absorbed
+
+      """
+  })
+}
+
+test "`start all` serves a team that has finished, and not one that's still playing"
+    with scenarios {
+  with_server(() => {
+    _ = serve_both_teams()
+    finish_team_2_and_stall_team_1()
+    expect send("teacher", "start all tuna") == "Served teams: 2\n"
+    expect_refusal("teacher", "start all tuna")
+  })
+}
+
+test "`tally` counts only finished games, even of a team that has begun another" with scenarios {
+  with_server(() => {
+    _ = serve_both_teams()
+    expect_refusal("teacher", "tally")
+    finish_team_2_and_stall_team_1()
+    _ = send("teacher", "start all tuna")
+    expect send("teacher", "hurry stomach\nhurry intestine").contains("0 absorbed, 15 passed out")
+    expect send("teacher", "class").contains("Team 2: tuna, in the mouth (dan), 0 of 23 absorbed")
+    expect send("teacher", "tally") == """
+      Games: 2, with 12 of 30 letters absorbed.
+      lipase missed 4, teams: 1 2
+      maltase missed 3, teams: 1
+      peptidase missed 3, teams: 1
+      amylase missed 2, teams: 1
+      pepsin missed 1, teams: 1
+      trypsin missed 1, teams: 1
+
+      """
   })
 }

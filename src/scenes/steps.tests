@@ -17,6 +17,9 @@ pub const perfect_cheese: List<Text> = [
   "play maltase bread\nplay trypsin cheese\nplay peptidase cheese\nplay lipase butter\npass",
 ]
 
+// The same, but for the bile, so the butter's three letters pass out.
+pub const cheese_without_bile: List<Text> = perfect_cheese.map(round => round.replace("bile\n", ""))
+
 pub fn with_server(scene: fn()) {
   scenarios.run(main.main, settings: ["--listen", "127.0.0.1:8090"], scene)
 }
