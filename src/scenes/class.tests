@@ -6,15 +6,6 @@ import ./steps {
   play_rounds, receive, send, serve_both_teams, team_2, with_server,
 }
 
-test "`help` lists the commands for a whole class" with scenarios {
-  with_server(() => {
-    help = send("ann", "help")
-    for line in ["split N", "add NAME...", "watch N", "start all [SANDWICH]", "class", "tally"] {
-      expect help.contains("\n  {line}")
-    }
-  })
-}
-
 test "everyone is shown `who` after a split" with scenarios {
   with_server(() => {
     _ = open_table("teacher", both_teams)

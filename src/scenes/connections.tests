@@ -77,3 +77,20 @@ test "news and goodbyes arrive wherever a line pauses, and it's still read as on
     expect write_bytes("old laptop", "", 1s).is_closed()
   })
 }
+
+test "`help` lists the commands for a whole class, and `undo`" with scenarios {
+  with_server(() => {
+    help = send("ann", "help")
+    for line in [
+      "split N",
+      "add NAME...",
+      "watch N",
+      "start all [SANDWICH]",
+      "class",
+      "tally",
+      "undo ",
+    ] {
+      expect help.contains("\n  {line}")
+    }
+  })
+}
