@@ -1,11 +1,10 @@
-// A table with the teacher and six students, none of them seated.
-fn full_room() -> Room {
+const six_students: List<Text> = ["ann", "ben", "cat", "dan", "eve", "fay"]
+
+// A table with the teacher and these students, who join in this order. None of them is seated.
+fn room_of(names: [Text]) -> Room {
   var room = Room.new("key")
   room.enter(:teacher, ClientId(0))
-  for index, name in "ann ben cat dan eve fay".words().list() {
-    room.enter(:student(name), ClientId(index + 1))
-  }
-
+  for name in names { room.enter(:student(name), ClientId(room.present.size)) }
   room
 }
 
@@ -22,8 +21,25 @@ fn Room.hear(edit self, sender: Str, line: Str) -> Text {
   replies.map(reply => reply.text()).join("")
 }
 
+fn Room.seating(self) -> Text { @teams.map(team => team.seats.join(" ")).join(", ") }
+
+// ann, ben and cat have just been served a cheese sandwich, and the other three are watching.
+fn room_at_lunch() -> Room {
+  var room = room_of(six_students)
+  _ = room.hear("teacher", "seat ann ben cat")
+  _ = room.hear("teacher", "start")
+  room
+}
+
+// Team 1 is ann, ben and cat, at lunch. Team 2 is dan, eve and fay, and the teacher follows it.
+fn room_with_two_teams() -> Room {
+  var room = room_at_lunch()
+  _ = room.hear("teacher", "add dan eve fay")
+  room
+}
+
 test "a team is three to five different students who are at the table" {
-  var room = full_room()
+  var room = room_of(six_students)
   expect room.hear("teacher", "seat ann ben").starts_with("! Seat 3 to 5")
   expect room.hear("teacher", "seat ann ben cat dan eve fay").starts_with("! Seat 3 to 5")
   expect room.hear("teacher", "seat ann ben ann") == "! ann can only have one seat."
@@ -35,13 +51,13 @@ test "a team is three to five different students who are at the table" {
 }
 
 test "students can't seat a team or serve lunch" {
-  var room = full_room()
+  var room = room_of(six_students)
   _ = room.hear("teacher", "seat ann ben cat")
   expect room.hear("ann", each("seat cat ben ann", "start")) == "! Only the teacher can do that."
 }
 
 test "during a game the teacher can change the players, but not the organs or the sandwich" {
-  var room = full_room()
+  var room = room_of(six_students)
   _ = room.hear("teacher", "seat ann ben cat")
   _ = room.hear("teacher", "start club")
   expect room.hear("teacher", "start") == "! The last sandwich is still inside."
@@ -64,13 +80,6 @@ test "a table holds sixty students, and still has room for its teacher" {
   for n in 1..=60 { room.enter(:student("s{n}"), ClientId(n)) }
   expect room.enter(:student("late"), ClientId(61)) fails Refusal { reason: "That table is full." }
   room.enter(:teacher, ClientId(62))
-}
-
-fn room_at_lunch() -> Room {
-  var room = full_room()
-  _ = room.hear("teacher", "seat ann ben cat")
-  _ = room.hear("teacher", "start")
-  room
 }
 
 test "only the student with the food can move" {
@@ -148,13 +157,6 @@ test "a full table keeps a place for each player who's away, until their seat is
   expect room.enter(:student("ann"), ClientId(62)) fails Refusal { reason: "That table is full." }
 }
 
-// Team 1 is ann, ben and cat, at lunch. Team 2 is dan, eve and fay, and the teacher follows it.
-fn room_with_two_teams() -> Room {
-  var room = room_at_lunch()
-  _ = room.hear("teacher", "add dan eve fay")
-  room
-}
-
 test "the teacher adds a team while another plays, and then follows it" {
   var room = room_at_lunch()
   expect room.hear("dan", "add dan eve fay") == "! Only the teacher can do that."
@@ -230,7 +232,7 @@ test "`watch` answers as `look` does, or as `team` does before a team's first lu
 }
 
 test "nobody can watch a team that doesn't exist, or leave their own to watch another" {
-  var room = full_room()
+  var room = room_of(six_students)
   expect room.hear("teacher", "watch 1") == "! There's no such team. Type `who`."
   room = room_with_two_teams()
   expect room.hear("teacher", "watch {each(0, 3)}") == "! There's no such team. Type `who`."
@@ -238,30 +240,20 @@ test "nobody can watch a team that doesn't exist, or leave their own to watch an
   expect room.hear("ann", "watch 1") == room.hear("ann", "look")
 }
 
-// A table with the teacher and these students, who join in this order.
-fn room_of(names: Str) -> Room {
-  var room = Room.new("key")
-  room.enter(:teacher, ClientId(0))
-  for name in names.words() { room.enter(:student(name), ClientId(room.present.size)) }
-  room
-}
-
-fn Room.seating(self) -> Text { @teams.map(team => team.seats.join(" ")).join(", ") }
-
 test "`split` makes even teams, the larger first, in order of name" {
-  var room = room_of("m l k j i h g f e d c b a")
+  var room = room_of(["m", "l", "k", "j", "i", "h", "g", "f", "e", "d", "c", "b", "a"])
   expect room.hear("teacher", "split 5") == room.hear("a", "who")
   expect room.seating() == "a b c d e, f g h i, j k l m"
   _ = room.hear("teacher", "split 3")
   expect room.seating() == "a b c d, e f g, h i j, k l m"
 
-  room = room_of("s2 a s10 9z sa")
+  room = room_of(["s2", "a", "s10", "9z", "sa"])
   _ = room.hear("teacher", "split 4")
   expect room.seating() == "9z a s10 s2 sa"
 }
 
 test "`split` is refused from a student, with two students here, or while any team has food" {
-  var room = room_of("ann ben cat")
+  var room = room_of(["ann", "ben", "cat"])
   expect room.hear("ann", "split 3") == "! Only the teacher can do that."
   expect room.hear("teacher", "split 6").starts_with("! Give a team size from 3 to 5")
   _ = room.hear("teacher", "split 3")
@@ -285,9 +277,9 @@ test "`split` forgets the games, those who are away, and which team the teacher 
 }
 
 test "`start all` serves the teams with no food inside, and is refused if there are none" {
-  var room = full_room()
+  var room = room_of(six_students)
   expect room.hear("teacher", "start all") == "! No team is waiting for lunch."
-  room = room_of("a b c d e f g h i")
+  room = room_of(["a", "b", "c", "d", "e", "f", "g", "h", "i"])
   for line in ["split 3", "watch 2", "start", "hurry mouth"] { _ = room.hear("teacher", line) }
   playing = copy room.teams[1]
   expect room.hear("a", "start all") == "! Only the teacher can do that."
@@ -298,18 +290,18 @@ test "`start all` serves the teams with no food inside, and is refused if there 
 }
 
 test "`start all` lists the teams that it skips in order, and a watcher doesn't get one served" {
-  var room = room_of("a b c d e f g h i j k l")
+  var room = room_of(["a", "b", "c", "d", "e", "f", "g", "h", "i", "j", "k", "l"])
   _ = room.hear("teacher", "split 3")
   room.enter(:student("zed"), ClientId(13))
   _ = room.hear(each("zed", "teacher"), "watch 2")
-  for name in "a b d e f j k l".words() { room.leave(:student(name)) }
+  for name in ["a", "b", "d", "e", "f", "j", "k", "l"] { room.leave(:student(name)) }
   expect room.hear("teacher", "start all")
     .ends_with("\nServed teams: 1 3\nSkipped, with nobody here: 2 4\n")
   expect room.teams[1].game is none and room.teams[3].game is none
 }
 
 test "`class` shows where each team's food is, and who has it" {
-  var room = room_of("a b c d e f g h i j")
+  var room = room_of(["a", "b", "c", "d", "e", "f", "g", "h", "i", "j"])
   expect room.hear("teacher", "class") == "! There are no teams yet. Type `split N`."
   for line in ["split 3", "start tuna", "watch 2", "start"] { _ = room.hear("teacher", line) }
   for line in ["acid 3", "acid 1", "pass"] { _ = room.hear("a", line) }
@@ -377,7 +369,7 @@ test "`undo` names the move, shows the board, and leaves the game just as it was
 }
 
 test "a refused `undo` gives its reason, and doesn't use it up" {
-  var room = full_room()
+  var room = room_of(six_students)
   unseated = each("teacher", "fay")
   expect room.hear(unseated, "undo") == "! Only a student with a seat can take back a move."
   _ = room.hear("teacher", "seat ann ben cat")
