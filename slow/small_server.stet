@@ -4,23 +4,13 @@
 import exec
 import net
 import settings
-import tasks
-import ../test/clients { ask, fill_table, play_class, read_until, winning_rounds, with_server }
+import ../test/clients { Class, play_class, with_server }
 
 // Sixty students finish two club sandwiches in teams of three, and leave.
 fn play_two_lunches(port: net.Port) {
-  teacher = net.connect("127.0.0.1", port)
-  names = List.filled_by(60, index => index.zero_pad(16))
-  students = fill_table(port, teacher, names)
-  for line in ["split 3\nstart all club", "start all club"] {
-    _ = ask(teacher, line, " 19 20\r\n")
-    _ = tasks.map_index(60, index => {
-      _ = read_until(students[index], "{names[index]}, your turn")
-      _ = ask(students[index], winning_rounds[index % 3], "0 inside, 32 absorbed, 0 passed out")
-    })
-  }
-
-  _ = ask(teacher, "tally", "Games: 20, with 640 of 640 letters absorbed.")
+  class = Class(port)
+  for _ in 0..2 { class.eat_club(has_slips: false) }
+  class.check_tally()
 }
 
 fn main() {

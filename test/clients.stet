@@ -5,7 +5,8 @@ import tasks
 import unix
 import ./invitation { read_invitation }
 
-pub const winning_rounds: List<Text> = [
+// The rounds in which a team of three absorbs a whole club sandwich.
+pub const perfect_club: List<Text> = [
   "play amylase 1\nplay amylase 2\nacid 3\nacid 1\npass",
   "play pepsin 3\nplay pepsin 4\nbase 3\nbase 2\nbile\npass",
   "play maltase 1\nplay maltase 2\nplay trypsin 3\nplay trypsin 4\n"
@@ -40,21 +41,42 @@ pub fn fill_table(port: net.Port, teacher: net.Conn, names: [Text]) -> List<net.
   students
 }
 
-// The largest class, with the longest names and the largest sandwich. Everyone takes back a slip.
-pub fn play_class(port: net.Port) {
+// The largest class, with the longest names.
+pub type Class { teacher: net.Conn, names: List<Text>, students: List<net.Conn> }
+
+pub fn Class.new(port: net.Port) -> Class {
   teacher = net.connect("127.0.0.1", port)
   names = List.filled_by(60, index => index.zero_pad(16))
   students = fill_table(port, teacher, names)
-  _ = ask(teacher, "split 3\nstart all club", " 19 20\r\n")
-  _ = tasks.map_index(60, index => {
-    _ = read_until(students[index], "{names[index]}, your turn")
-    card = ["amylase", "pepsin", "lipase"][index % 3]
-    _ = ask(students[index], "play {card} 3\nundo", "takes back: play {card} chicken")
-    _ = ask(students[index], winning_rounds[index % 3], "0 inside, 32 absorbed, 0 passed out")
-  })
+  _ = ask(teacher, "split 3", "Team 20:")
+  Class { teacher, names, students }
+}
 
-  _ = ask(teacher, "class", "Team 20: club, finished, 32 of 32 absorbed")
-  _ = ask(teacher, "start all\ntally", "Games: 20, with 640 of 640 letters absorbed.")
+// Twenty teams absorb the largest sandwich at once. With `has_slips`, everyone takes back a card.
+pub fn Class.eat_club(self, has_slips: Bool) {
+  _ = ask(@teacher, "start all club", " 19 20\r\n")
+  _ = tasks.map_index(60, index => {
+    student = @students[index]
+    _ = read_until(student, "{@names[index]}, your turn")
+    if has_slips {
+      card = ["amylase", "pepsin", "lipase"][index % 3]
+      _ = ask(student, "play {card} 3\nundo", "takes back: play {card} chicken")
+    }
+
+    _ = ask(student, perfect_club[index % 3], "0 inside, 32 absorbed, 0 passed out")
+  })
+}
+
+pub fn Class.check_tally(self) {
+  _ = ask(@teacher, "tally", "Games: 20, with 640 of 640 letters absorbed.")
+}
+
+pub fn play_class(port: net.Port) {
+  class = Class(port)
+  class.eat_club(has_slips: true)
+  _ = ask(class.teacher, "class", "Team 20: club, finished, 32 of 32 absorbed")
+  _ = ask(class.teacher, "start all", " 19 20\r\n")
+  class.check_tally()
 }
 
 pub fn with_server<E>(port: net.Port, variables: [exec.EnvVar], play: fn() fails E) {

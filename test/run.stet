@@ -3,7 +3,7 @@
 import net
 import settings
 import tasks
-import ./clients { ask, fill_table, play_class, read_until, winning_rounds, with_server }
+import ./clients { ask, fill_table, perfect_club, play_class, read_until, with_server }
 
 const team: List<Text> = ["ann", "ben", "cat"]
 
@@ -12,7 +12,7 @@ fn play_table(port: net.Port, student_count: Int) {
   names = List.filled_by(student_count, index => team.get(index) else "watcher{index}")
   students = fill_table(port, teacher, names)
   _ = ask(teacher, "seat {team.join(" ")}\nstart club", "Round 1")
-  for index, round in winning_rounds {
+  for index, round in perfect_club {
     _ = read_until(students[index], "{team[index]}, your turn")
     students[index].add("{round}\n".bytes)
   }
