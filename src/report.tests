@@ -81,6 +81,34 @@ test "a perfect game has no missed cuts" {
   expect report.contains("Not a crumb wasted!") and not report.contains("^")
 }
 
+fn last_line(report: Str) -> Text { report.lines().last() else panic("an empty report") }
+
+test "a team that absorbs three quarters is well fed, and one that absorbs less is still hungry" {
+  no_bile = report_after(3, :cheese, [
+    "amylase 1, acid 3, acid 1, pass",
+    "pepsin 2, base 3, base 2, pass",
+    "maltase 1, trypsin 2, peptidase 2, lipase 3, pass",
+  ])
+  expect no_bile.contains("15 letters swallowed: 0 inside, 12 absorbed")
+  expect last_line(no_bile).starts_with("Well fed, with a little left over.")
+
+  no_trypsin = report_after(3, :cheese, [
+    "amylase 1, acid 3, acid 1, pass",
+    "pepsin 2, base 3, base 2, bile, pass",
+    "maltase 1, peptidase 2, lipase 3, pass",
+  ])
+  expect no_trypsin.contains("15 letters swallowed: 0 inside, 11 absorbed")
+  expect last_line(no_trypsin).starts_with("Still hungry.")
+
+  no_peptidase_on_chicken = report_after(3, :club, [
+    "amylase 1, amylase 2, acid 3, acid 1, pass",
+    "pepsin 3, pepsin 4, base 3, base 2, bile, pass",
+    "maltase 1, maltase 2, trypsin 3, trypsin 4, peptidase 4, lipase 5, lipase 6, pass",
+  ])
+  expect no_peptidase_on_chicken.contains("32 letters swallowed: 0 inside, 24 absorbed")
+  expect last_line(no_peptidase_on_chicken).starts_with("Well fed, with a little left over.")
+}
+
 // Spends some or all of a round's moves, leaning the way that a good team would. Returns the steps
 // that were allowed.
 fn play_at_random(edit game: Game, edit rng: random.Rng) -> List<Text> {

@@ -90,6 +90,18 @@ test "only the student with the food can move" {
   expect room.hear("ann", line).starts_with("The mouth ")
 }
 
+test "`hurry` is refused unless it names the organ that has the food" {
+  var room = room_of(six_students)
+  _ = room.hear("teacher", "seat ann ben cat")
+  expect room.hear("teacher", "hurry mouth")
+    == "! There's no food inside. The teacher types `start`."
+  _ = room.hear("teacher", "start")
+  expect room.hear("teacher", "hurry stomach") == "! The food isn't in the stomach."
+  expect room.hear("teacher", "hurry ileum") == "! The food isn't in the ileum."
+  expect room.hear("teacher", "hurry liver") == "! There's no such organ. Type `who`."
+  expect room.hear("teacher", "look").contains("[MOUTH] > stomach > intestine")
+}
+
 test "a new player takes over the round as it stands, wherever the food is" {
   var room = room_at_lunch()
   _ = room.hear("ann", "acid 3")

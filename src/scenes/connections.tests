@@ -1,6 +1,6 @@
 // One connection: its lines, its mistakes and its silences.
 import server/scenarios { wait, write_bytes }
-import ./steps { join, open_table, receive, send, serve_one_team, with_server }
+import ./steps { discard_news, join, open_table, receive, send, serve_one_team, with_server }
 
 test "a visitor is greeted, can read the cards, and is forgiven a typo" with scenarios {
   with_server(() => {
@@ -36,6 +36,20 @@ test "a stranger gets five mistakes, and a student any number" with scenarios {
     }
 
     expect send("ann", "who").contains("ann")
+  })
+}
+
+test "a blank line gets no answer, and isn't one of a stranger's five mistakes" with scenarios {
+  with_server(() => {
+    discard_news(["eve"])
+    for _ in 0..10 { expect send("eve", "") == "" }
+    for _ in 0..4 {
+      expect send("eve", "x") == "! That isn't a command. Type `help`.\n"
+    }
+
+    last = write_bytes("eve", "x\n", 1s)
+    expect last.bytes() == "! That isn't a command. Type `help`.\r\n! Too many tries. Goodbye.\r\n"
+    expect last.is_closed()
   })
 }
 

@@ -1,7 +1,7 @@
 // Coming to a table and leaving it: names, codes and the teacher's key.
 import tasks
 import server/scenarios { close, write_bytes }
-import ./steps { open_table, receive, send, with_server }
+import ./steps { discard_news, open_table, quit, receive, send, with_server }
 import /test/invitation { Invitation }
 
 test "a table sees its own people come and go, and nobody else's" with scenarios {
@@ -23,6 +23,35 @@ test "a client is at one table at most" with scenarios {
     expect send("ann", each("open", invitation.join_line("amy")))
       == "! You're already at a table.\n"
     expect send("ben", "who").contains("! You aren't at a table.")
+  })
+}
+
+test "a name is up to sixteen plain letters, and capitals don't matter" with scenarios {
+  with_server(() => {
+    code = open_table("teacher", []).code
+    discard_news(["student"])
+    for name in ["abcdefghijklmnopq", "zoë"] {
+      expect send("student", "join {code} {name}")
+        == "! A name is 1 to 16 letters (a-z) or digits.\n"
+    }
+
+    expect send("student", "join {code.upper_ascii()} ABCDEFGHIJKLMNOP") == """
+      abcdefghijklmnop is here.
+      While you wait for lunch, type `cards` to meet the enzymes.
+
+      """
+  })
+}
+
+test "a student who is named teacher is just a student" with scenarios {
+  with_server(() => {
+    _ = open_table("real teacher", ["teacher", "ann", "ben"])
+    expect send("teacher", "split 3") == "! Only the teacher can do that.\n"
+    expect send("real teacher", "split 3").contains("The intestine is teacher.\n")
+    discard_news(["ann", "ben"])
+    quit(["teacher"])
+    for name in ["real teacher", "ann", "ben"] { expect receive(name) == "teacher has left.\n" }
+    expect send("ann", "who").starts_with("The teacher is here.\n")
   })
 }
 
@@ -48,6 +77,24 @@ test "only a table's own key makes someone its teacher" with scenarios {
     expect send("new laptop", "resume {code} {key}").contains("The teacher is here.")
     expect write_bytes("old laptop", "", 1s).is_closed()
     expect send("new laptop", "who") == "The teacher is here.\n"
+  })
+}
+
+test "`resume` ends the teacher's old connection, and the table sees them go and come"
+    with scenarios {
+  with_server(() => {
+    invitation = open_table("old laptop", ["ann"])
+    discard_news(["new laptop"])
+    expect send("new laptop", invitation.resume_line()) == """
+      The teacher is here.
+      When your students are here, type `seat NAME NAME NAME`, and then `start`.
+
+      """
+
+    last = write_bytes("old laptop", "", 1s)
+    expect last.bytes() == "! You've resumed from another connection. Goodbye.\r\n"
+    expect last.is_closed()
+    expect receive("ann") == "The teacher has left.\nThe teacher is here.\n"
   })
 }
 
