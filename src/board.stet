@@ -11,7 +11,7 @@ pub fn conditions_text(conditions: Conditions) -> Text {
 
 pub fn moves_text(station: Station) -> Text { station.moves.with_noun("move", "moves") }
 
-pub fn tally(game: Game) -> Text {
+pub fn letter_counts(game: Game) -> Text {
   "{game.swallowed()} letters swallowed: {game.count(:inside)} inside, "
     + "{game.count(:absorbed)} absorbed, {game.count(:passed_out)} passed out.\n"
 }
@@ -38,7 +38,7 @@ pub fn round(game: Game, seats: [Name]) -> Text {
 
   var page = "\n=== Round {game.position + 1}: {stops.join(" > ")} ===\n"
   for index, chain in game.chains { page.add(guide.chain_row(index, chain)) }
-  page.add(tally(game))
+  page.add(letter_counts(game))
   page.add("\nNow: the {here.organ.name} ({player}), at {conditions_text(game.conditions)}, ")
   page.add("has {moves_text(here)}.\n{hand(here)}")
 

@@ -109,8 +109,8 @@ pub fn Game.swallowed(self) -> Int { @chains.sum(chain => chain.places.size) }
 
 pub fn Game.count(self, place: Place) -> Int { @chains.sum(chain => chain.count(place)) }
 
-// The tally that the table sees always adds up.
-pub proof fn tally_adds_up(game: Game) {
+// The counts of letters that the board shows always add up.
+pub proof fn letter_counts_add_up(game: Game) {
   claim game.count(:inside) + game.count(:absorbed) + game.count(:passed_out) == game.swallowed()
 }
 

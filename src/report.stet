@@ -18,7 +18,7 @@ table nutrient(food: Food) -> Str {
 pub fn page(game: Game) -> Text {
   require game.is_over()
 
-  "\n=== After lunch ===\n{board.tally(game)}{foods(game)}{journey(game)}{leftovers(game)}"
+  "\n=== After lunch ===\n{board.letter_counts(game)}{foods(game)}{journey(game)}{leftovers(game)}"
     + "\n{verdict(game.count(:absorbed), game.swallowed())} The teacher can `start` another.\n"
 }
 

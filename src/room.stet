@@ -11,7 +11,7 @@ import ./progress
 import ./rules
 import ./team { Team, has_one_seat_each, is_split }
 
-// Five play, and the rest of a class can watch.
+// This counts those with a seat in any team, here or away, and those who watch.
 pub const max_students = 60
 
 pub type ClientId = distinct Int

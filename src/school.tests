@@ -179,7 +179,7 @@ test "tables and connections always agree on who is where" (steps: List<(Sender,
 type Tables {
   occupied: Map<Text, ClientId> = Map(),  // Only teachers stay.
   keys: Map<Text, Text> = Map(),
-  lessons: Map<Text, Lesson> = Map(),
+  stages: Map<Text, Stage> = Map(),
   deserted: List<Text> = [],  // The oldest is first.
 }
 
@@ -191,20 +191,21 @@ fn Tables.open(edit self, edit school: School) -> Text {
   code
 }
 
-type Lesson = seated | in_play | finished | second_in_play | forgotten
+// How far a table's lesson had got when its students left.
+type Stage = seated | in_play | finished | second_in_play | forgotten
 
 // Three students come to a table, and leave when a new lesson has got this far.
-fn Tables.teach(edit self, edit school: School, code: Str, lesson: Lesson) {
+fn Tables.teach(edit self, edit school: School, code: Str, stage: Stage) {
   var tx = Tx.for_test()
   students = List.filled_by(3, _ => school.arrive())
   for index, id in students { _ = school.type_lines(id, "join {code} s{index}") }
   hurry = "hurry mouth\nhurry stomach\nhurry intestine"
-  if @lessons.get(code) is some(:in_play | :second_in_play) {
+  if @stages.get(code) is some(:in_play | :second_in_play) {
     _ = school.type_lines(@occupied[code], hurry)
   }
 
   lunch = "split 3\nstart\n{hurry}"
-  lines: Text = match lesson {
+  lines: Text = match stage {
     :seated => "split 3"
     :in_play => "split 3\nstart"
     :finished => lunch
@@ -214,11 +215,11 @@ fn Tables.teach(edit self, edit school: School, code: Str, lesson: Lesson) {
 
   _ = school.type_lines(@occupied[code], lines)
   for id in students { school.depart(edit tx, id) }
-  @lessons[code] = lesson
+  @stages[code] = stage
 }
 
 fn Tables.has_game(self, code: Str) -> Bool {
-  @lessons.get(code) is some(:in_play | :finished | :second_in_play)
+  @stages.get(code) is some(:in_play | :finished | :second_in_play)
 }
 
 fn Tables.desert(edit self, edit school: School, code: Str, says_goodbye: Bool) {
@@ -261,7 +262,7 @@ test "a table is closed only when it's deserted, and only by later ones of its o
     }
 
     if rng.chance(0.6) {
-      tables.teach(edit school, code, Lesson.all[rng.below(Lesson.all.size)])
+      tables.teach(edit school, code, Stage.all[rng.below(Stage.all.size)])
     }
 
     for each in tables.occupied.keys() {

@@ -33,16 +33,17 @@ fn wait_for_room(socket: net.Conn) {
 // Returns once the client has stalled, or the task is canceled. A write can't show a stall, since
 // the system accepts many kilobytes for a client that's no longer there.
 pub fn wait_for_stall(socket: net.Conn) {
-  var stalled_at: Int? = none, since = Clock.monotonic()
+  var taken_before_stall: Int? = none  // In bytes. It's none while nothing is waiting.
+  var stalled_since = Clock.monotonic()
   while tasks.sleep(check_interval) is :woke {
     waiting = Net.unacked_bytes(socket)
     taken = Net.bytes_written(socket) - waiting
     if waiting == 0 {
-      stalled_at = none
-    } else if stalled_at != taken {
-      stalled_at = taken
-      since = Clock.monotonic()
-    } else if Clock.monotonic() - since >= max_stall {
+      taken_before_stall = none
+    } else if taken_before_stall != taken {
+      taken_before_stall = taken
+      stalled_since = Clock.monotonic()
+    } else if Clock.monotonic() - stalled_since >= max_stall {
       return
     }
   }
