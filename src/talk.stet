@@ -93,5 +93,5 @@ pub fn send_goodbye(socket: net.Conn, reason: listener.EndReason) {
     :too_long | :stopped(_) | :closed | :aborted => return
   }
 
-  _ = Net.write(socket, "! {goodbye}\r\n")
+  wire.send_last_line(socket, "! {goodbye}")
 }

@@ -30,6 +30,11 @@ fn wait_for_room(socket: net.Conn) {
   }
 }
 
+// For a connection that has already ended. `send` would leave it to `wait_for_stall` to give up on
+// a lost client, and that isn't running by now. A plain write gives up by itself, and there's
+// nothing to be done if it fails.
+pub fn send_last_line(socket: net.Conn, line: Str) { _ = Net.write(socket, "{line}\r\n") }
+
 // Returns once the client has stalled, or the task is canceled. A write can't show a stall, since
 // the system accepts many kilobytes for a client that's no longer there.
 pub fn wait_for_stall(socket: net.Conn) {
