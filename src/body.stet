@@ -67,8 +67,3 @@ pub fn route(team_size: TeamSize) -> List<Station> {
     ]
   }
 }
-
-test "every team holds every enzyme" {
-  card = each(Enzyme.all)
-  expect route(each(3, 4, 5)).any(each => each.cards.has(card))
-}

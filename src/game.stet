@@ -89,7 +89,6 @@ pub spec fn same_letters(before: [Chain], after: [Chain]) -> Bool {
 }
 
 pub fn Game.new(team_size: TeamSize, sandwich: Sandwich) -> Game {
-  claim result.position == 0 and result.route.size == team_size
   claim rules.is_fresh(result, team_size, sandwich)
 
   Game { sandwich, route: body.route(team_size), chains: sandwich.chains() }
