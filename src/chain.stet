@@ -59,26 +59,24 @@ fn is_within_reach(links: [Link?], at: Size, card: Enzyme) -> Bool {
 // Why an enzyme would cut nothing.
 pub type Obstacle = no_such_link | wrong_acidity | no_bile | no_pairs
 
-fn obstacle_in(conditions: Conditions, card: Enzyme) -> Obstacle? {
-  if not card.tolerates(conditions.ph) { return :wrong_acidity }
-  if card.need is :bile and not conditions.has_bile { :no_bile } else { none }
-}
-
 // Why an enzyme wouldn't cut this one link, whatever it does to the others.
 pub fn Chain.obstacle_at(self, at: Size, card: Enzyme, conditions: Conditions) -> Obstacle? {
   if @links[at] != card.link { return :no_such_link }
-  if obstacle_in(conditions, card) is some(obstacle) { return obstacle }
+  if not card.tolerates(conditions.ph) { return :wrong_acidity }
+  if card.need is :bile and not conditions.has_bile { return :no_bile }
   if is_within_reach(@links, at, card) { none } else { :no_pairs }
 }
 
+// Why an enzyme would cut no link at all. The links of its kind then all have the same obstacle.
 fn Chain.obstacle(self, card: Enzyme, conditions: Conditions) -> Obstacle? {
-  if not @links.has(card.link) { return :no_such_link }
-  if obstacle_in(conditions, card) is some(obstacle) { return obstacle }
-  for at in 0..@links.size {
-    if is_within_reach(@links, at, card) { return none }
+  var obstacle = Obstacle.no_such_link
+  for at, link in @links {
+    if link == card.link {
+      obstacle = @obstacle_at(at, card, conditions) else return none
+    }
   }
 
-  :no_pairs
+  obstacle
 }
 
 // The rule for one link, written apart from the code that follows it.
