@@ -1,21 +1,16 @@
 // The state that all connections share: the tables, and an outbox for each client. A change runs on
 // a draft, so a command that's refused or panics leaves everything as it was.
 import codec
-import shared_state { Queue, SharedState, Table, Tx, Visitor }
+import shared_state { SharedState, Table, Tx, Visitor }
 import tasks
 import ./command { Command, refusal }
+import ./deserted { DesertedTables }
 import ./guide
 import ./room { ClientId, Person, Reply, Room }
 
 // Without vowels, a code can't spell a word. Without l, it can't be misread as a 1.
 const code_letters: Str = "bcdfghjkmnpqrstvwxz"
 const code_size = 5
-
-// A table outlives its last connection, in case the classroom's network dropped. Past one of these
-// limits, the deserted table that has waited longest in that group is closed. Games take most of
-// the memory, and a table without one is too easy to make for it to push a game out.
-const max_deserted_with_game = 100
-const max_deserted_without_game = 1000
 
 const max_outbox_size = 64 << 10  // A client that falls further behind than this is disconnected.
 const any_output_added = tasks.Notify.new()
@@ -33,17 +28,14 @@ pub shared port Shared = SharedState<School>
 pub type School {
   clients: Table<ClientId, Client> = Table(),
   rooms: Table<Text, Room> = Table(),
-  // The codes of the rooms with nobody present, oldest first.
-  deserted_with_game: Queue<Text> = Queue(),
-  deserted_without_game: Queue<Text> = Queue(),
+  deserted: DesertedTables = DesertedTables(),  // The rooms with nobody present.
   arrivals: Int = 0,
 }
 
 fn School.visit_tables(edit self, edit visitor: Visitor) {
   @clients.visit(edit visitor)
   @rooms.visit(edit visitor)
-  @deserted_with_game.visit(edit visitor)
-  @deserted_without_game.visit(edit visitor)
+  @deserted.visit(edit visitor)
 }
 
 pub fn new() -> SharedState<School> { shared_state.new(School {}, School.visit_tables) }
@@ -59,12 +51,7 @@ pub fn School.depart(edit self, edit tx: Tx, id: ClientId) {
   @clients.remove(id)
 
   // This isn't in `leave_table`, since a table is empty for a moment as its lone teacher resumes.
-  close_oldest(edit @rooms, edit @deserted_with_game, max_deserted_with_game)
-  close_oldest(edit @rooms, edit @deserted_without_game, max_deserted_without_game)
-}
-
-fn close_oldest(edit rooms: Table<Text, Room>, edit deserted: Queue<Text>, max_kept: Size) {
-  while deserted.size() > max_kept and deserted.pop_front() is some(oldest) { rooms.remove(oldest) }
+  while @deserted.pop_excess() is some(code) { @rooms.remove(code) }
 }
 
 pub fn School.is_at_table(self, id: ClientId) -> Bool { @clients.at(id).membership is not none }
@@ -175,11 +162,7 @@ fn School.enter(edit self, edit tx: Tx, id: ClientId, code: Str, person: Person)
 
   @require_no_table(id)
   edit room = @rooms.get_to_edit(code) else fail refusal("No table has that code.")
-  if room.present.is_empty() {
-    @deserted_with_game.retain(each => each != code)
-    @deserted_without_game.retain(each => each != code)
-  }
-
+  if room.present.is_empty() { @deserted.remove(code) }
   room.enter(person, id)
   greeting = room.greeting(person)
   @clients.at_to_edit(id).membership = Membership { code, person }
@@ -193,8 +176,7 @@ fn School.leave_table(edit self, edit tx: Tx, id: ClientId) {
   @tell_table(edit tx, code, "{person.title()} has left.\n")
   room = @rooms.at(code)
   if room.present.is_empty() {
-    edit group = if room.has_game() { @deserted_with_game } else { @deserted_without_game }
-    group.push_back(code)
+    @deserted.add(code, if room.has_game() { :with_game } else { :without_game })
   }
 }
 

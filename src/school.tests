@@ -1,4 +1,5 @@
 import random
+import ./deserted { Group }
 import ../test/invitation { Invitation, read_invitation }
 
 fn School.type_lines(edit self, id: ClientId, lines: Str) -> Text {
@@ -27,18 +28,18 @@ test "only deserted tables are closed, the oldest first" {
   rejoined = school.open_and_desert(edit tx)
   oldest = school.open_and_desert(edit tx)
   school.run(edit tx, school.arrive(), :join(rejoined, "ann"))
-  for _ in 1..max_deserted_without_game { _ = school.open_and_desert(edit tx) }
+  for _ in 1..Group.without_game.max_kept { _ = school.open_and_desert(edit tx) }
   expect school.rooms.has(oldest)
 
   _ = school.open_and_desert(edit tx)
   expect school.rooms.has(rejoined) and not school.rooms.has(oldest)
-  expect school.rooms.size() == max_deserted_without_game + 1 and school.clients.size() == 1
+  expect school.rooms.size() == Group.without_game.max_kept + 1 and school.clients.size() == 1
 }
 
 test "a lone teacher's resuming doesn't close someone else's table" {
   var school = School {}, tx = Tx.for_test()
   oldest = school.open_and_desert(edit tx)
-  for _ in 1..max_deserted_without_game { _ = school.open_and_desert(edit tx) }
+  for _ in 1..Group.without_game.max_kept { _ = school.open_and_desert(edit tx) }
   (old_laptop, new_laptop) = (school.arrive(), school.arrive())
   Invitation { code, key } = school.open_table(old_laptop)
   resume = Command.resume(code, key)
@@ -48,7 +49,7 @@ test "a lone teacher's resuming doesn't close someone else's table" {
 
   school.run(edit tx, new_laptop, :quit)
   school.depart(edit tx, new_laptop)
-  expect not school.rooms.has(oldest) and school.rooms.size() == max_deserted_without_game
+  expect not school.rooms.has(oldest) and school.rooms.size() == Group.without_game.max_kept
 }
 
 test "a line from a teacher's dismissed connection doesn't put the new one out" {
@@ -169,9 +170,9 @@ test "tables and connections always agree on who is where" (steps: List<(Sender,
       expect present == Map.of_pairs(members) and present.size == members.size
     }
 
-    deserted = codes.map(code => school.rooms.at(code)).filter(room => room.present.is_empty())
-    expect school.deserted_with_game.size() == deserted.count(room => room.has_game())
-    expect school.deserted_without_game.size() == deserted.count(room => not room.has_game())
+    empty = codes.map(code => school.rooms.at(code)).filter(room => room.present.is_empty())
+    expect school.deserted.count(:with_game) == empty.count(room => room.has_game())
+    expect school.deserted.count(:without_game) == empty.count(room => not room.has_game())
   }
 }
 
