@@ -31,23 +31,51 @@ fn status(team: Team, present: Map<Person, ClientId>) -> Text {
   "{game.sandwich.name}, {place}, {game.count(:absorbed)} of {game.swallowed()} absorbed"
 }
 
-// Adds up each team's latest finished game, and says which cuts were missed most.
+// A team's latest finished game.
+data TeamResult { team_number: Int, game: read Game }
+
+// A team that hasn't finished a game is left out.
+fn latest_results(teams: [Team]) -> List<TeamResult> {
+  var results = List<TeamResult>()
+  for index, team in teams {
+    if team.last_finished() is some(game) {
+      results.push(TeamResult { team_number: index + 1, game })
+    }
+  }
+
+  results
+}
+
 pub fn tally(teams: [Team]) -> Text {
   claim succeeds == any team in teams { team.last_finished() is not none }
 
-  games = teams.count(team => team.last_finished() is not none)
-  if games == 0 { fail refusal("No team has finished a game yet.") }
-  absorbed = teams.sum(team => team.last_finished()?.count(:absorbed) else 0)
-  swallowed = teams.sum(team => team.last_finished()?.swallowed() else 0)
-  var page = "Games: {games}, with {absorbed} of {swallowed} letters absorbed.\n"
+  results = latest_results(teams)
+  if results.is_empty() { fail refusal("No team has finished a game yet.") }
+  tally_page(results)
+}
+
+// The results that `split` is about to forget. It's none if no team has finished a game.
+pub fn before_split(teams: [Team]) -> Text? {
+  claim (result is not none) == any team in teams { team.last_finished() is not none }
+  claim if result is some(page) { page.ends_with(tally(teams)) }
+
+  results = latest_results(teams)
+  if results.is_empty() { none } else { "Before the split:\n{tally_page(results)}" }
+}
+
+// Adds up the games, and says which cuts were missed most.
+fn tally_page(results: [TeamResult]) -> Text {
+  absorbed = results.sum(each => each.game.count(:absorbed))
+  swallowed = results.sum(each => each.game.swallowed())
+  var page = "Games: {results.size}, with {absorbed} of {swallowed} letters absorbed.\n"
 
   // The sort is stable, so ties stay in the order of `cards`.
-  for card in Enzyme.all.sorted_by(card => -teams.sum(team => missed_cuts(team, card))) {
-    missed = teams.map(team => missed_cuts(team, card))
-    if missed.sum() == 0 { continue }
-    page.add("{card.name} missed {missed.sum()}, teams:")
-    for index, links in missed {
-      if links > 0 { page.add(" {index + 1}") }
+  totals = Enzyme.all.map(card => (card, results.sum(each => missed_cuts(each.game, card))))
+  for (card, missed) in totals.sorted_by(((_, missed)) => -missed) {
+    if missed == 0 { continue }
+    page.add("{card.name} missed {missed}, teams:")
+    for each in results {
+      if missed_cuts(each.game, card) > 0 { page.add(" {each.team_number}") }
     }
 
     page.add("\n")
@@ -56,17 +84,7 @@ pub fn tally(teams: [Team]) -> Text {
   page
 }
 
-// The results that `split` is about to forget. It's none if no team has finished a game.
-pub fn before_split(teams: [Team]) -> Text? {
-  claim (result is not none) == any team in teams { team.last_finished() is not none }
-  claim if result is some(page) { page.ends_with(tally(teams)) }
-
-  page = tally(teams) catch _ { return none }
-  "Before the split:\n{page}"
-}
-
-// How many of a card's links passed out uncut in the team's latest finished game.
-fn missed_cuts(team: Team, card: Enzyme) -> Int {
-  game = team.last_finished() else return 0
+// How many of a card's links passed out uncut.
+fn missed_cuts(game: Game, card: Enzyme) -> Int {
   game.chains.sum(chain => chain.links.count(link => link == card.link))
 }
