@@ -6,9 +6,9 @@ import ./board
 import ./command { Refusal }
 import ./game { Game, IllegalMove }
 import ./menu { Sandwich }
+import ./person { ClientId }
 import ./plans { follow }
 import ./report
-import ./room { ClientId }
 import ./school { Shared }
 import ../test/invitation { Invitation, read_invitation }
 

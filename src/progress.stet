@@ -2,11 +2,28 @@
 import ./command { refusal }
 import ./enzyme { Enzyme }
 import ./game { Game }
-import ./room { ClientId, Person }
+import ./person { ClientId, Person }
 import ./team { Team }
 
 pub fn finish_line(index: Size, game: Game) -> Text {
   "Team {index + 1} finished: {game.count(:absorbed)} of {game.swallowed()} letters absorbed.\n"
+}
+
+// What came of `start all`, given the teams' indexes.
+pub fn served_teams(served: [Size], skipped: [Size]) -> Text {
+  var page = "Served teams:{team_numbers(served)}\n"
+  if not skipped.is_empty() {
+    page.add("Skipped, with nobody here:{team_numbers(skipped)}\n")
+  }
+
+  page
+}
+
+// Each number follows a space, as in " 1 3".
+fn team_numbers(indexes: [Size]) -> Text {
+  var numbers = ""
+  for index in indexes { numbers.add(" {index + 1}") }
+  numbers
 }
 
 // A line for each team.

@@ -7,35 +7,15 @@ import ./body { TeamSize, max_team_size, min_team_size }
 import ./command { Name, Refusal, TableCommand, refusal }
 import ./game
 import ./menu { Sandwich }
+import ./person { ClientId, Person }
 import ./progress
+import ./reply { Reply }
+import ./roster
 import ./rules
 import ./team { Team, has_one_seat_each, is_split }
 
 // This counts those with a seat in any team, here or away, and those who watch.
 pub const max_students = 60
-
-pub type ClientId = distinct Int
-pub type Person = teacher | student(Name)
-
-// A student's name has no spaces, so it can't pass for the teacher's.
-pub fn Person.title(self) -> Text {
-  match self {
-    :teacher => "The teacher"
-    :student(name) => name
-  }
-}
-
-pub type Reply =
-  | to_sender(Text)
-  | to_teacher(Text)
-  | to_everyone(Text)
-  | to_followers(team: Size, news: Text)
-
-pub fn Reply.text(self) -> Str {
-  match self {
-    :to_sender(text) | :to_teacher(text) | :to_everyone(text) | :to_followers(_, text) => text
-  }
-}
 
 pub type Room {
   teacher_key: Text,
@@ -430,20 +410,18 @@ fn start_all(
     fail refusal("No team is waiting for lunch.")
   }
 
-  var replies = List<Reply>(), served = "", skipped = ""
+  var replies = List<Reply>(), served = List<Size>(), skipped = List<Size>()
   for index in 0..teams.size {
     if teams[index].is_playing() { continue }
     if has_student_here(teams[index], present) {
       replies.push(:to_followers(index, teams[index].start(sandwich)))
-      served.add(" {index + 1}")
+      served.push(index)
     } else {
-      skipped.add(" {index + 1}")
+      skipped.push(index)
     }
   }
 
-  var summary = "Served teams:{served}\n"
-  if skipped != "" { summary.add("Skipped, with nobody here:{skipped}\n") }
-  replies.push(:to_sender(summary))
+  replies.push(:to_sender(progress.served_teams(served, skipped)))
   replies
 }
 
@@ -462,23 +440,4 @@ fn Room.view(self, index: Size) -> Text {
     else fail refusal("Lunch hasn't been served. The teacher types `start`.")
 }
 
-fn Room.roll_call(self) -> Text {
-  var page = if @present.has(:teacher) {
-    "The teacher is here.\n"
-  } else {
-    "The teacher is away.\n"
-  }
-
-  for index, team in @teams {
-    if @teams.size > 1 { page.add("Team {index + 1}:\n") }
-    for position, name in team.seats {
-      organ = body.route(team.seats.size)[position].organ
-      away = if @present.has(:student(name)) { "" } else { ", who is away" }
-      page.add("The {organ.name} is {name}{away}.\n")
-    }
-  }
-
-  watchers = @watchers()
-  if not watchers.is_empty() { page.add("Watching: {watchers.join(", ")}\n") }
-  page
-}
+fn Room.roll_call(self) -> Text { roster.page(@teams, @watchers(), @present) }

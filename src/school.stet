@@ -6,7 +6,9 @@ import tasks
 import ./command { Command, refusal }
 import ./deserted { DesertedTables }
 import ./guide
-import ./room { ClientId, Person, Reply, Room }
+import ./person { ClientId, Person }
+import ./reply { Reply }
+import ./room { Room }
 
 // Without vowels, a code can't spell a word. Without l, it can't be misread as a 1.
 const code_letters: Str = "bcdfghjkmnpqrstvwxz"

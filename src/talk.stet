@@ -5,7 +5,7 @@ import tasks
 import server/listener
 import ./command { Refusal }
 import ./guide
-import ./room { ClientId }
+import ./person { ClientId }
 import ./school { Shared }
 import ./wire
 
