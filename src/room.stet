@@ -1,5 +1,5 @@
 // One table in the classroom: who is at it, and what each of them may do.
-part lesson, privacy
+part room/following, room/seating, room/specification, room/privacy
 
 import sha256
 import ./board
@@ -63,32 +63,6 @@ fn Room.watchers(self) -> List<Name> {
   claim result.size == @students().count(name => not is_seated(@teams, name))
 
   @students().filter(name => find_team(@teams, name) is none)
-}
-
-// The index of the team that someone follows. It's 0 at a table that has no team yet.
-fn Room.followed(self, person: Person) -> Size {
-  claim result == 0 or result < @teams.size
-
-  // A seated student always follows their own team.
-  claim every index, team in @teams {
-    if person is :student(name) and team.seats.has(name) { result == index }
-  }
-
-  if person is :student(name) and find_team(@teams, name) is some(index) { return index }
-  @choices.get(person) else 0
-}
-
-// Those who are sent the news of the team at `index`.
-pub fn Room.followers(self, index: Size) -> List<ClientId> {
-  claim every person, id in @present {
-    if @followed(person) == index { result.has(id) }
-  }
-
-  claim every id in result {
-    any person, own in @present { own == id and @followed(person) == index }
-  }
-
-  @present.filter_map((person, id) => if @followed(person) == index { id } else { none })
 }
 
 pub fn Room.enter(edit self, person: Person, id: ClientId) {
@@ -296,99 +270,6 @@ fn Room.require_own_round(self, index: Size, person: Person) {
 
 fn Room.team(self, index: Size) -> read Team {
   @teams.get(index) else fail refusal("Nobody is seated yet. The teacher types `seat NAME...`.")
-}
-
-fn Room.watch(edit self, person: Person, number: Int) -> Text {
-  if not 1 <= number <= @teams.size { fail refusal("There's no such team. Type `who`.") }
-  index = number - 1
-  if person is :student(name) and find_team(@teams, name) is some(own) and own != index {
-    fail refusal("You have a seat in team {own + 1}, so you follow that one.")
-  }
-
-  @choices[person] = index
-  @teams[index].view() else board.team(@teams[index].seats)
-}
-
-// Seats the team at `index`, or a new team if that's just past the last.
-fn Room.seat(edit self, index: Size, names: [Name]) {
-  require index <= @teams.size
-  claim succeeds == may_seat(old self, index, names)
-  claim if fails { identical(self, old self) }
-  claim if succeeds { has_seated(old @teams, @teams, index, names) }
-  claim keeps_results(old @teams, @teams)
-  claim if succeeds {
-    every person: Person {
-      if person is :student(name) and names.has(name) {
-        @followed(person) == index
-      } else if person == :teacher or @present.has(person) {
-        @followed(person) == (old self).followed(person)
-      }
-    }
-  }
-
-  if not min_team_size <= names.size <= max_team_size {
-    example = if index > 0 and index == @teams.size { "add" } else { "seat" }
-    fail refusal("Seat {min_team_size} to {max_team_size} students, as in `{example} ann ben cat`.")
-  }
-
-  if @is_playing(index) and names.size != @teams[index].seats.size {
-    fail refusal("The game in play has {@teams[index].seats.size} organs.")
-  }
-
-  require_available(names, @present, @teams, index)
-  if index == @teams.size { return @teams.push(Team(names)) }
-  keep_following(edit @choices, @teams[index].seats, @present, index)
-  @teams[index].seat(names)
-}
-
-// This and the next aren't given the whole Room, so that privacy.stet needn't look inside their
-// loops.
-fn require_available(names: [Name], present: Map<Person, ClientId>, teams: [Team], index: Size) {
-  proved require has_one_seat_each(teams)
-  claim succeeds == are_available(names, present, teams, index)
-
-  for name in names {
-    if names.count(each => each == name) > 1 { fail refusal("{name} can only have one seat.") }
-    if find_team(teams, name) is some(seated) {
-      if seated != index { fail refusal("{name} has a seat in team {seated + 1}.") }
-    } else if not present.has(:student(name)) {
-      fail refusal("{name} isn't at this table.")
-    }
-  }
-}
-
-// Has the players who are here go on following their team if they lose their seats.
-fn keep_following(
-  edit choices: Map<Person, Size>,
-  players: [Name],
-  present: Map<Person, ClientId>,
-  index: Size,
-) {
-  claim every person: Person {
-    is_kept = person is :student(name) and players.has(name) and present.has(person)
-    choices.get(person) == if is_kept { index } else { (old choices).get(person) }
-  }
-
-  for name in players {
-    if present.has(:student(name)) { choices[:student(name)] = index }
-  }
-}
-
-fn Room.split(edit self, size: TeamSize) {
-  claim succeeds == may_split(old self)
-  claim if fails { identical(self, old self) }
-  claim if succeeds {
-    is_split(@teams, (old self).students().sorted(), size) and @choices.is_empty()
-  }
-
-  if @teams.find_where(team => team.is_playing()) is some(index) {
-    fail refusal("Team {index + 1} still has food inside.")
-  }
-
-  names = @students().sorted()
-  if names.size < min_team_size { fail refusal("A team needs {min_team_size} students.") }
-  @teams = team.split(names, size)
-  @choices = Map()
 }
 
 fn has_student_here(team: Team, present: Map<Person, ClientId>) -> Bool {

@@ -1,5 +1,5 @@
-// Who may give each command at a table, and all that it does, written apart from the code that
-// carries it out. Only room.stet's claims use these.
+// A table's specification: who may give each command, and all that it does. It's written apart from
+// the code that carries the commands out, and only claims use it.
 part of room
 
 spec fn is_seated(teams: [Team], name: Name) -> Bool {
