@@ -1,5 +1,6 @@
 // One table in the classroom: who is at it, and what each of them may do.
-part room/dispatch, room/following, room/seating, room/serving, room/specification, room/privacy
+part room/dispatch, room/permissions, room/following, room/seating, room/serving
+part room/specification, room/privacy
 
 import sha256
 import ./board

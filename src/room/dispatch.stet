@@ -62,63 +62,43 @@ pub fn Room.run(edit self, person: Person, command: TableCommand) -> List<Reply>
   claim if succeeds { is_well_addressed(result, old self, person, command) }
 
   own = @followed(person)
+  @require_permission(person, own, command)
   match command {
     :who => [:to_sender(@roll_call())]
     :team => [:to_sender(board.team(@team(own).seats))]
     :look => [:to_sender(@view(own))]
     :watch(number) => [:to_sender(@watch(person, number))]
     :seat(names) => {
-      require_teacher(person)
       @seat(own, names)
       news = if @is_playing(own) { @roll_call() + @view(own) } else { board.team(names) }
       [:to_followers(own, news)]
     }
     :add(names) => {
-      require_teacher(person)
       added = @teams.size
       @seat(added, names)
       @choices[person] = added
       [:to_followers(added, "Team {added + 1} is seated.\n{board.team(names)}")]
     }
     :split(size) => {
-      require_teacher(person)
       results = progress.before_split(@teams)
       @split(size)
       news: Reply = :to_everyone(@roll_call())
       if results is some(page) { [:to_sender(page), news] } else { [news] }
     }
     :start(sandwich) => {
-      require_teacher(person)
       if @team(own).is_playing() { fail refusal("The last sandwich is still inside.") }
       [:to_followers(own, @teams[own].start(sandwich))]
     }
-    :start_all(sandwich) => {
-      require_teacher(person)
-      start_all(edit @teams, @present, sandwich)
-    }
-    :class => {
-      require_teacher(person)
-      [:to_sender(progress.class(@teams, @present))]
-    }
-    :tally => {
-      require_teacher(person)
-      [:to_sender(progress.tally(@teams))]
-    }
+    :start_all(sandwich) => start_all(edit @teams, @present, sandwich)
+    :class => [:to_sender(progress.class(@teams, @present))]
+    :tally => [:to_sender(progress.tally(@teams))]
     :hurry(organ) => {
-      require_teacher(person)
-      @require_food(own)
+      if not @is_playing(own) { fail refusal(no_food) }
       [:to_followers(own, @teams[own].hurry(organ))]
     }
-    :move(move) => {
-      @require_turn(own, person)
-      [:to_followers(own, @teams[own].make_move(move))]
-    }
-    :undo => {
-      @require_own_round(own, person)
-      [:to_followers(own, @teams[own].take_back())]
-    }
+    :move(move) => [:to_followers(own, @teams[own].make_move(move))]
+    :undo => [:to_followers(own, @teams[own].take_back())]
     :pass => {
-      @require_turn(own, person)
       var replies: List<Reply> = [:to_followers(own, @teams[own].pass())]
       if @teams[own].game is some(game) and game.is_over() and @followed(:teacher) != own {
         replies.push(:to_teacher(progress.finish_line(own, game)))
@@ -126,32 +106,5 @@ pub fn Room.run(edit self, person: Person, command: TableCommand) -> List<Reply>
 
       replies
     }
-  }
-}
-
-fn require_teacher(person: Person) {
-  if person is not :teacher { fail refusal("Only the teacher can do that.") }
-}
-
-fn Room.require_food(self, index: Size) {
-  if not @is_playing(index) {
-    fail refusal("There's no food inside. The teacher types `start`.")
-  }
-}
-
-fn Room.require_turn(self, index: Size, person: Person) {
-  @require_food(index)
-  player = @teams[index].player()
-  if person != :student(player) { fail refusal("It's {player}'s turn.") }
-}
-
-// This is the rule of `require_turn`, with reasons that suit `undo`.
-fn Room.require_own_round(self, index: Size, person: Person) {
-  if not (person is :student(name) and find_team(@teams, name) is not none) {
-    fail refusal("Only a student with a seat can take back a move.")
-  }
-
-  if not @is_playing(index) or person != :student(@teams[index].player()) {
-    fail refusal("There's nothing to take back. `undo` only works while your organ has the food.")
   }
 }

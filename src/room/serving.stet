@@ -1,6 +1,8 @@
 // Serving lunch, and sending it on its way.
 part of room
 
+const no_food: Str = "There's no food inside. The teacher types `start`."
+
 fn has_student_here(team: Team, present: Map<Person, ClientId>) -> Bool {
   team.seats.any(name => present.has(:student(name)))
 }
