@@ -1,10 +1,11 @@
-// One table in the classroom: who is at it, and what each of them may do.
+// One table in the classroom, and who is let in to it. What its commands do is in the parts in
+// room/, starting from dispatch.stet.
 part room/dispatch, room/permissions, room/following, room/seating, room/serving
 part room/specification, room/privacy
 
 import sha256
 import ./board
-import ./body { TeamSize, max_team_size, min_team_size }
+import ./body { Organ, TeamSize, max_team_size, min_team_size }
 import ./command { Name, Refusal, TableCommand, refusal }
 import ./game
 import ./menu { Sandwich }
@@ -30,7 +31,7 @@ pub type Room {
   claim every _, index in @choices { index < @teams.size }
   claim every method { @teacher_key == (old self).teacher_key }
   // Only commands touch the teams, so the claims on `run` cover all that happens to them.
-  claim every method except [run, seat, split] { @teams == (old self).teams }
+  claim every pub method except [run] { @teams == (old self).teams }
 
 pub fn Room.new(teacher_key: Str) -> Room {
   claim result.teacher_key == teacher_key

@@ -68,43 +68,16 @@ pub fn Room.run(edit self, person: Person, command: TableCommand) -> List<Reply>
     :team => [:to_sender(board.team(@team(own).seats))]
     :look => [:to_sender(@view(own))]
     :watch(number) => [:to_sender(@watch(person, number))]
-    :seat(names) => {
-      @seat(own, names)
-      news = if @is_playing(own) { @roll_call() + @view(own) } else { board.team(names) }
-      [:to_followers(own, news)]
-    }
-    :add(names) => {
-      added = @teams.size
-      @seat(added, names)
-      @choices[person] = added
-      [:to_followers(added, "Team {added + 1} is seated.\n{board.team(names)}")]
-    }
-    :split(size) => {
-      results = progress.before_split(@teams)
-      @split(size)
-      news: Reply = :to_everyone(@roll_call())
-      if results is some(page) { [:to_sender(page), news] } else { [news] }
-    }
-    :start(sandwich) => {
-      if @team(own).is_playing() { fail refusal("The last sandwich is still inside.") }
-      [:to_followers(own, @teams[own].start(sandwich))]
-    }
-    :start_all(sandwich) => start_all(edit @teams, @present, sandwich)
     :class => [:to_sender(progress.class(@teams, @present))]
     :tally => [:to_sender(progress.tally(@teams))]
-    :hurry(organ) => {
-      if not @is_playing(own) { fail refusal(no_food) }
-      [:to_followers(own, @teams[own].hurry(organ))]
-    }
+    :seat(names) => @seat(own, names)
+    :add(names) => @add(names)
+    :split(size) => @split(size)
+    :start(sandwich) => @start(own, sandwich)
+    :start_all(sandwich) => start_all(edit @teams, @present, sandwich)
+    :hurry(organ) => @hurry(own, organ)
+    :pass => @pass(own)
     :move(move) => [:to_followers(own, @teams[own].make_move(move))]
     :undo => [:to_followers(own, @teams[own].take_back())]
-    :pass => {
-      var replies: List<Reply> = [:to_followers(own, @teams[own].pass())]
-      if @teams[own].game is some(game) and game.is_over() and @followed(:teacher) != own {
-        replies.push(:to_teacher(progress.finish_line(own, game)))
-      }
-
-      replies
-    }
   }
 }

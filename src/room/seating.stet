@@ -1,8 +1,21 @@
 // Putting students in teams, by `seat`, `add` and `split`.
 part of room
 
+fn Room.seat(edit self, index: Size, names: [Name]) -> List<Reply> {
+  @fill_seats(index, names)
+  news = if @is_playing(index) { @roll_call() + @view(index) } else { board.team(names) }
+  [:to_followers(index, news)]
+}
+
+fn Room.add(edit self, names: [Name]) -> List<Reply> {
+  added = @teams.size
+  @fill_seats(added, names)
+  @choices[:teacher] = added
+  [:to_followers(added, "Team {added + 1} is seated.\n{board.team(names)}")]
+}
+
 // Seats the team at `index`, or a new team if that's just past the last.
-fn Room.seat(edit self, index: Size, names: [Name]) {
+fn Room.fill_seats(edit self, index: Size, names: [Name]) {
   require index <= @teams.size
   claim succeeds == may_seat(old self, index, names)
   claim if fails { identical(self, old self) }
@@ -48,7 +61,15 @@ fn require_available(names: [Name], present: Map<Person, ClientId>, teams: [Team
   }
 }
 
-fn Room.split(edit self, size: TeamSize) {
+// The new teams have no games, so the teacher is first sent any results of the old ones.
+fn Room.split(edit self, size: TeamSize) -> List<Reply> {
+  results = progress.before_split(@teams)
+  @replace_teams(size)
+  news: Reply = :to_everyone(@roll_call())
+  if results is some(page) { [:to_sender(page), news] } else { [news] }
+}
+
+fn Room.replace_teams(edit self, size: TeamSize) {
   claim succeeds == may_split(old self)
   claim if fails { identical(self, old self) }
   claim if succeeds {

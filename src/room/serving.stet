@@ -3,6 +3,11 @@ part of room
 
 const no_food: Str = "There's no food inside. The teacher types `start`."
 
+fn Room.start(edit self, index: Size, sandwich: Sandwich) -> List<Reply> {
+  if @team(index).is_playing() { fail refusal("The last sandwich is still inside.") }
+  [:to_followers(index, @teams[index].start(sandwich))]
+}
+
 fn has_student_here(team: Team, present: Map<Person, ClientId>) -> Bool {
   team.seats.any(name => present.has(:student(name)))
 }
@@ -34,5 +39,20 @@ fn start_all(
   }
 
   replies.push(:to_sender(progress.served_teams(served, skipped)))
+  replies
+}
+
+fn Room.hurry(edit self, index: Size, organ: Organ) -> List<Reply> {
+  if not @is_playing(index) { fail refusal(no_food) }
+  [:to_followers(index, @teams[index].hurry(organ))]
+}
+
+// If that ends the game, a teacher who follows another team gets a line about it.
+fn Room.pass(edit self, index: Size) -> List<Reply> {
+  var replies: List<Reply> = [:to_followers(index, @teams[index].pass())]
+  if @teams[index].game is some(game) and game.is_over() and @followed(:teacher) != index {
+    replies.push(:to_teacher(progress.finish_line(index, game)))
+  }
+
   replies
 }
