@@ -1,7 +1,7 @@
 // One table in the classroom, and who is let in to it. What its commands do is in the parts in
 // room/, starting from dispatch.stet.
 part room/dispatch, room/permissions, room/following, room/seating, room/serving
-part room/specification, room/privacy
+part room/specification, room/harms, room/privacy
 
 import sha256
 import ./board

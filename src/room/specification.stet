@@ -221,15 +221,3 @@ spec fn tells_those_served(
         or any reply in replies { reply is :to_followers(told, _) and told == index }
     }
 }
-
-// Each team that counted for `tally` still does.
-spec fn keeps_results(was: [Team], now: [Team]) -> Bool {
-  every index, team in was {
-    team.last_finished() is none or now.get(index)?.last_finished() is not none
-  }
-}
-
-spec fn begins_with_tally(replies: [Reply], teams: [Team]) -> Bool {
-  tally = progress.tally(teams) catch _ { return false }
-  replies.first() is some(:to_sender(text)) and text.ends_with(tally)
-}
