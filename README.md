@@ -1,84 +1,181 @@
 # Lunch Goes Down
 
-A cooperative classroom game about digestion, served over TCP. Three to five students are the mouth,
-the stomach and stretches of intestine. They have one round each to cut a sandwich into letters small
-enough to absorb, and to get the next organ ready. At the end the server shows what was absorbed,
-what passed through, and where each cut was missed and why.
+Lunch Goes Down is a cooperative classroom game that teaches digestion. Three to five students play
+the mouth, the stomach and stretches of intestine. They have one round each to cut a sandwich into
+letters small enough to absorb, and to get the next organ ready. At the end the server shows what was
+absorbed, what passed through, and where each cut was missed and why.
 
-## Running it
+## Running a lesson
+
+Build the server, and start it:
 
     stet build
     tmp/main --listen 127.0.0.1:4000
 
-To let a classroom in, listen on `0.0.0.0:4000`. Everyone connects with a line-by-line client such
-as `nc HOST 4000` or `telnet HOST 4000`, and `help` lists the commands. Nothing is encrypted or
-saved, and anyone with a table's code can join it, so keep it on the school's network.
+To let a classroom in, listen on `0.0.0.0:4000`. Nothing is encrypted or saved, and anyone with a
+table's code can join it, so keep the server on the school's network.
 
-## A game
+1. Everyone connects with a line-by-line client, such as `nc HOST 4000` or `telnet HOST 4000`. Typing
+   `help` lists the commands.
+2. The teacher types `open`, reads out the table's code, and keeps its key private.
+3. Each student types `join CODE NAME`.
+4. The teacher seats one team with `seat NAME NAME NAME`, or a whole class with `split 3`.
+5. The teacher serves a cheese, tuna or club sandwich with `start cheese`, or serves every team with
+   `start all cheese`.
+6. The students take their turns from the mouth down, and the team then reads its report.
 
-The teacher opens a table, and reads out its code.
+## An example
 
-    teacher  open                    Table bcdfg is open.
-    ann      join bcdfg ann
-    ben      join bcdfg ben
-    cat      join bcdfg cat
-    teacher  seat ann ben cat        mouth, stomach, intestine
-    teacher  start cheese            or tuna, or club
-    ann      play amylase bread      S=S-S=S-S=S becomes S=S S=S S=S
-    ann      acid 3
-    ann      acid 1                  The stomach is set for pH 3.
-    ann      pass
-    ben      play pepsin cheese      P:P+P:P*P:P becomes P:P P:P*P:P
-    ben      base 3
-    ben      base 2                  The intestine is set for pH 8.
-    ben      pass                    Ben has forgotten the bile.
-    cat      play maltase bread
-    cat      play trypsin cheese
-    cat      play peptidase cheese
-    cat      play lipase butter      Wasted.
-    cat      pass
+A line such as `ann> pass` means that ann types `pass`. The lines under it are the server's whole
+answer. Where a command has nothing under it, its answer is left out. Your code and key will differ.
 
-The report ends with:
+The teacher opens a table, and three students join it.
+
+    teacher> open
+    Table bcdfg is open. Students type: join bcdfg NAME
+    Keep this private, in case you're cut off:
+      resume bcdfg 0123456789abcdef0123456789abcdef
+    The teacher is here.
+    When your students are here, type `seat NAME NAME NAME`, and then `start`.
+    ann> join bcdfg ann
+    ann is here.
+    While you wait for lunch, type `cards` to meet the enzymes.
+    ben> join bcdfg ben
+    cat> join bcdfg cat
+
+The teacher seats them as the mouth, the stomach and the intestine, and serves lunch.
+
+    teacher> seat ann ben cat
+    teacher> start cheese
+    Lunch is a cheese sandwich.
+    S is starch, P is protein and F is fat. The signs between them are links.
+    Cut every link: the intestine only absorbs single letters (shown as dots).
+    Some cards only cut pairs, such as S=S or P:P, so others have to go first.
+    You can't change your own organ's pH, so spend moves on the next one's.
+
+    === Round 1: [MOUTH] > stomach > intestine ===
+      1 bread    S=S-S=S-S=S
+      2 cheese   P:P+P:P*P:P
+      3 butter   F~F~F
+    15 letters swallowed: 15 inside, 0 absorbed, 0 passed out.
+
+    Now: the mouth (ann), at pH 7, no bile, has 4 moves.
+      2 amylase    cuts - in starch at pH 6-7
+    Next: the stomach (ben), set for pH 7, no bile, has 5 moves.
+      2 pepsin     cuts + in protein at pH 1-3
+    ann, your turn: play CARD CHAIN, acid N, base N or pass
+
+Ann wastes a card, and takes it back. Then she cuts the bread, and makes the stomach acid enough for
+pepsin.
+
+    ann> play amylase cheese
+    The mouth plays amylase on the cheese.
+      Wasted: it only cuts - links, and that chain has none.
+      3 moves left.
+    ann> undo
+    ann> play amylase bread
+    The mouth plays amylase on the bread. Snip!
+      1 bread    S=S S=S S=S
+      3 moves left.
+    ann> acid 3
+    ann> acid 1
+    The mouth calls for acid. The stomach is set for pH 3, no bile.
+      1 move left.
+    ann> pass
+
+Ben cuts the cheese and raises the intestine's pH, but he forgets the bile.
+
+    ben> play pepsin cheese
+    ben> base 3
+    ben> base 2
+    The stomach calls for bicarbonate. The intestine is set for pH 8, no bile.
+      2 moves left.
+    ben> pass
+
+So Cat can finish the bread and the cheese, but not the butter, and the report says why.
+
+    cat> play maltase bread
+    cat> play trypsin cheese
+    cat> play peptidase cheese
+    cat> play lipase butter
+    cat> pass
+    The intestine absorbs 12 letters, and passes on what's left.
+
+    === After lunch ===
+    15 letters swallowed: 0 inside, 12 absorbed, 3 passed out.
+      starch   6 absorbed as sugars, 0 passed out
+      protein  6 absorbed as amino acids, 0 passed out
+      fat      0 absorbed as fatty acids and glycerol, 3 passed out
+
+    The journey:
+      mouth      pH 7, no bile    2 cuts, 0 absorbed
+      stomach    pH 3, no bile    1 cut, 0 absorbed
+      intestine  pH 8, no bile    7 cuts, 12 absorbed
 
     Passed out, with ^ under each missed cut:
       3 butter   F~F~F
                   ^ ^
         ~ lipase in the intestine: it needs bile to break up the fat
 
+    Well fed, with a little left over. The teacher can `start` another.
+
+The teacher looks at how the class did.
+
+    teacher> class
+    Team 1: cheese, finished, 12 of 15 absorbed
+    teacher> tally
+    Games: 1, with 12 of 15 letters absorbed.
+    lipase missed 2, teams: 1
+
+## The rules
+
+S is starch, P is protein and F is fat. The signs between the letters are links, and each card cuts
+one kind.
+
+| Card | Cuts | At pH | Also needs |
+|-|-|-|-|
+| amylase | `-` in starch | 6-7 | |
+| maltase | `=` in starch | 6-8 | a piece of just two letters |
+| pepsin | `+` in protein | 1-3 | |
+| trypsin | `*` in protein | 8-9 | |
+| peptidase | `:` in protein | 7-8 | a piece of just two letters |
+| lipase | `~` in fat | 7-9 | bile |
+
+- Each organ has a few cards and a few moves, which `team` shows.
+- A move either plays a card on one chain, where it cuts all the links that it can, or prepares the
+  next organ with `acid N`, `base N` (1 to 3 steps of pH) or `bile`.
+- The mouth is at pH 7. An organ can't change its own conditions, and they carry on down unless it
+  prepares others.
+- `pass` ends the round, and each stretch of intestine then absorbs the single letters. The teacher
+  can end a round with `hurry ORGAN`.
+- Every sandwich can be absorbed whole. The club takes careful planning by the whole team.
+
 ## Taking back a slip
 
 `undo` takes back the last move of the sender's organ. The game is then just as it was, with the move
 and any card given back, even a wasted one. All who follow the team are told, and shown the board.
 
-    ann      play amylase 2          Wasted.
-    ann      undo                    The mouth takes back: play amylase cheese
-
-It costs no move, and works with none left. Each organ gets one in a game, which goes with the organ
-if `seat` gives that to another student. Food never moves back, so a `pass` can't be taken back, and
-nor can a move once its round has ended.
+It costs no move, and works with none left. Each organ gets one in a game, which goes with the organ,
+used or not, if `seat` gives that to another student. Food never moves back, so a `pass` can't be
+taken back, and nor can a move once its round has ended.
 
 ## A whole class
 
-One table holds up to sixty students, in teams that each have their own game.
+One table holds up to sixty students, counting any who have a seat but are away. Each team has its
+own game, and students without a seat watch. Only the teacher can use these commands, except `watch`.
 
 | Command | What it does |
 |-|-|
 | `split N` | Replaces all teams with new ones of about N (3 to 5), in order of name. |
 | `add NAME...` | Seats three to five students as a new team, even while others play. |
 | `start all [SANDWICH]` | Serves every team that has no food inside, and skips any with none of its students here. |
-| `watch N` | Follows team N. It's the only one of these that students can use. |
+| `watch N` | Follows team N. |
 | `class` | Shows how far each team has got. |
 | `tally` | Adds up each team's latest finished game, and lists the cuts that were missed. |
 
 A seated student follows their own team, and everyone else follows team 1 until they `watch` another.
 You only hear the news of the team that you follow, and `seat`, `start`, `hurry`, `team` and `look`
 are about that team. The teacher also gets a line when another team finishes.
-
-    class    Team 1: tuna, in the stomach (ben, away), 0 of 23 absorbed
-             Team 2: cheese, finished, 12 of 15 absorbed
-             Team 3: not started
-    tally    Games: 2, with 24 of 30 letters absorbed.
-             lipase missed 4, teams: 1 2
 
 `split` forgets all games. If any team has finished one, the teacher is first sent the line
 `Before the split:`, and then what `tally` would have shown.
@@ -98,28 +195,6 @@ A table is kept when everyone has left it. The server keeps the 100 most recentl
 that hold a game, in play or finished, and the 1,000 most recently deserted that hold none. A table
 in one group never closes one in the other. So opening and leaving tables can't close one with a
 game, but someone who serves lunch at 100 tables and leaves them can.
-
-## The rules
-
-S is starch, P is protein and F is fat. The signs between the letters are links.
-
-| Card | Cuts | At pH | Also needs |
-|-|-|-|-|
-| amylase | `-` in starch | 6-7 | |
-| maltase | `=` in starch | 6-8 | a piece of just two letters |
-| pepsin | `+` in protein | 1-3 | |
-| trypsin | `*` in protein | 8-9 | |
-| peptidase | `:` in protein | 7-8 | a piece of just two letters |
-| lipase | `~` in fat | 7-9 | bile |
-
-- Each organ has a few cards and a few moves, which `team` shows.
-- A move either plays a card on one chain, where it cuts all the links that it can, or prepares the
-  next organ with `acid N`, `base N` (1 to 3 steps of pH) or `bile`.
-- The mouth is at pH 7. An organ can't change its own conditions, and they carry on down unless it
-  prepares others.
-- `pass` ends the round, and each stretch of intestine then absorbs the single letters. The teacher
-  can end a round with `hurry ORGAN`.
-- Every sandwich can be absorbed whole. The club takes careful planning by the whole team.
 
 ## What's proved
 
