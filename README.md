@@ -198,34 +198,33 @@ game, but someone who serves lunch at 100 tables and leaves them can.
 
 ## What's proved
 
-The proofs cover what a table does with a command. Four things that these rules rely on are only
-tested: reading a line as a command, listing the students who are at a table, keeping the table as it
-is between commands, and the words and numbers in each reply.
+These rules are proved for every command that a table is given. The work around them, such as reading
+a line as a command and wording the reply, is listed under "What's only tested".
 
 ### The food
 
-- A card cuts exactly the links that its row under "The rules" allows: its own kind, at a pH that it
-  tolerates. Nothing else cuts a link. The card and the chain are the ones in the command. Playing
-  it costs that card and one move, and leaves alone what's prepared for the next organ.
+- A card cuts exactly the links that its row in the program allows: its own kind, at a pH that it
+  tolerates. Nothing else cuts a link.
+- The card and the chain are the ones in the command. Playing it costs that card and one move, and
+  leaves alone what's prepared for the next organ.
 - `acid N` and `base N` shift the next organ's pH by N, and `bile` gives it bile. Each costs one
   move and no card. The mouth is at pH 7, and neither it nor the stomach ever has bile.
 - No letter appears, vanishes or changes its food. The counts of those inside, absorbed and passed
   out add up to those swallowed, and none is inside once the game is over.
 - Only a letter with no links left is absorbed, and never by the mouth or the stomach.
 - Only `pass` and `hurry` move the food, and just one organ onward. `seat` leaves the game as it is.
-- `start` serves the sandwich that was asked for, only when none is inside. `start all` does that
-  for every team that has no food and has a student here, and leaves the others alone. Every team is
-  dealt every kind of card.
+- `start` serves the sandwich that was asked for, and only when none is inside. `start all` does that
+  for every team that has no food and has a student here, and leaves the others alone.
+- Every team is dealt every kind of card.
 - When the server works out why an organ missed a cut, it finds a reason for each uncut link, and
   only reasons that were true when that organ's round ended. It never finds that a card wasn't
-  played if that organ played it on that chain. Putting the reasons in the report is only tested.
+  played if that organ played it on that chain.
 
-### Turns and `undo`
+### Turns
 
+- A table refuses every illegal command and no legal one, and a refusal changes nothing there.
 - Only the student seated at the organ with the food can spend cards or moves, and only that
   organ's. Only that student or the teacher can end the round, and only the teacher changes seats.
-  A student is known by name alone, so whoever joins under an absent player's name has that seat.
-- A table refuses every illegal command and no legal one, and a refusal changes nothing there.
 - `undo` puts the game back as it was before the last move, and leaves no trace in the team but the
   used `undo`. It never takes back what another organ did, or uses up another organ's `undo`.
 - Each organ has one `undo` in a game, even if `seat` changes its player. It's accepted exactly when
@@ -242,50 +241,66 @@ is between commands, and the words and numbers in each reply.
   most, the larger first. It's refused while any team has food inside.
 - No command takes a team out of `tally`, unless its first reply is for the teacher alone, and ends
   with the tally as it stood.
-- A seated student follows their own team. Anyone else changes team only by their own `watch`, or
-  for the teacher, by `add` or `split`. Which team they follow when they arrive is only tested.
+
+### News
+
+- A seated student follows their own team. While anyone else stays at the table, they change team
+  only by their own `watch`, or if they're the teacher, by `add` or `split`.
 - The reply to a move, `undo`, `pass`, `hurry`, `seat`, `add` or `start` is addressed to that team's
-  followers, and handed over for sending to each of them. So is a line for the teacher, if they're
-  here, when a team that they aren't following finishes. That these arrive, and that nobody else is
-  sent a copy, is only tested.
+  followers, and handed over for sending to each of them.
+- When a team that the teacher isn't following finishes, a line is handed over for the teacher too,
+  if they're here.
 
 ### Tables
 
 - A command goes to its sender's own table, in the sender's own name.
-- Someone is only let in as a table's teacher by opening it or by giving its key. That a connection
-  then stays the person it came in as is only tested.
+- Someone is only let in as a table's teacher by opening it or by giving its key.
 - A table is never too full for its teacher, or for a student who has a seat. It's full for anyone
   else exactly when its seats and its listed watchers come to sixty.
-- A table's greetings, replies and refusals give away nothing about its key. That `open` and
-  `resume` show the key to nobody else is only tested.
+- A table's greetings, replies and refusals give away nothing about its key.
 
 ## What's only tested
 
-- That each card's row in the program is the one under "The rules". Random games are compared with a
+### What the proofs rely on
+
+- The server reads each line as the command that was meant.
+- A table lists just the students who are at it, and stays as it is between commands.
+- Each card's row in the program is the one under "The rules". Random games are compared with a
   separate model.
-- What's in each sandwich, and that a team of each size can absorb all of it.
-- That the report marks each uncut link, and words its reasons for each organ that was dealt the
-  card. The reports of 2,000 random games are compared with a separate model.
-- That `class`, `tally` and the line for a finished team agree with the teams' own reports. Random
-  lessons are compared with a separate model, which also says who hears each reply.
-- That the reply to `undo` names the move and shows the right board. In those random lessons, the
-  model plays the game again from the start without that move.
-- Reading commands, and the wording of all else that's shown, including why a card was wasted.
-- That news arrives on each connection that it's meant for and no other, and that only the sender
-  gets an answer or a refusal.
-- That only the reply to `open` shows the key. Generated sessions are run with two different keys,
-  and all that anyone is told is compared. Timing isn't checked.
-- That connections and tables agree on who is where, and coming back after being cut off.
-- That a table is closed only when it's deserted, and only by later ones of its own group. Random
-  comings and goings at both limits are compared with a separate model.
-- That a server with 64 MB outlasts 400 classes of sixty. `slow/small_server.stet` is run by hand.
-- That a client is put out just when it has taken no news for a minute. Generated mixes of news,
-  pauses and partial reads are simulated. `slow/lost_network.py` drops a real connection's packets,
-  and is run by hand. The three minutes are TCP keepalive's, and were only measured, on Linux.
-- Clients that act at once, send huge lines or pause within one, a table full of watchers who stop
-  reading, fifty tables at a time, and twenty teams at one table.
+- Connections and tables agree on who is where, and a connection stays the person it came in as.
 
-## What's checked as it runs
+### What people are told
 
-It isn't proved that a command never panics. Indexes, ranges and the lookups of clients and tables
-are checked at run time, and a panic ends that one connection and undoes its command.
+- Each reply has the right words and numbers, including why a card was wasted.
+- Each sandwich holds what it should, and a team of each size can absorb all of it.
+- The report marks each uncut link, and gives the reasons that were found for each organ that was
+  dealt the card. The reports of 2,000 random games are compared with a separate model.
+- `class`, `tally` and the line for a finished team agree with the teams' own reports. Random lessons
+  are compared with a separate model, which also says who hears each reply.
+- The reply to `undo` names the move and shows the right board. In those random lessons, the model
+  plays the game again from the start without that move.
+- Someone who arrives follows the right team. News reaches each connection that it's meant for and
+  no other, and only the sender gets an answer or a refusal.
+- Only the reply to `open` shows the key, and neither `open` nor `resume` shows it to anyone else.
+  Generated sessions are run with two different keys, and all that anyone is told is compared.
+
+### Connections and load
+
+- Someone who was cut off can come back.
+- A client is put out just when it has taken no news for a minute. Generated mixes of news, pauses
+  and partial reads are simulated. `slow/lost_network.py` drops a real connection's packets, and is
+  run by hand.
+- A table is closed only when it's deserted, and only by later ones of its own group. Random comings
+  and goings at both limits are compared with a separate model.
+- The server copes with clients that act at once, send huge lines or pause within one. It also copes
+  with a table full of watchers who stop reading, fifty tables at a time, and twenty teams at one.
+- A server with 64 MB outlasts 400 classes of sixty. `slow/small_server.stet` is run by hand.
+
+## What's neither proved nor tested
+
+- A student is known by name alone, so whoever joins under an absent player's name has that seat.
+- It isn't proved that a command never panics. Indexes, ranges and the lookups of clients and tables
+  are checked at run time, and a panic ends that one connection and undoes its command.
+- Nothing checks whether the timing of replies gives away a key.
+- The three minutes that a lost connection lasts with no news come from TCP keepalive, and were only
+  measured, on Linux.
