@@ -198,8 +198,8 @@ game, but someone who serves lunch at 100 tables and leaves them can.
 
 ## What's proved
 
-These rules are proved for every command that a table is given. The work around them, such as reading
-a line as a command and wording the reply, is listed under "What's only tested".
+The proofs cover what a table does with a command. The work around that, such as reading a line as a
+command and wording the reply, is listed under "What's only tested".
 
 ### The food
 
@@ -296,7 +296,7 @@ a line as a command and wording the reply, is listed under "What's only tested".
   with a table full of watchers who stop reading, fifty tables at a time, and twenty teams at one.
 - A server with 64 MB outlasts 400 classes of sixty. `slow/small_server.stet` is run by hand.
 
-## What's neither proved nor tested
+## Other limits
 
 - A student is known by name alone, so whoever joins under an absent player's name has that seat.
 - It isn't proved that a command never panics. Indexes, ranges and the lookups of clients and tables
