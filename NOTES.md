@@ -79,7 +79,6 @@
 - Case doesn't matter. A name is 1 to 16 letters (a-z) or digits, and is shown in lower case.
 - A student whose name is still taken by a lost connection can join under another, for the teacher
   to seat.
-- A teacher who is cut off comes back with `resume CODE KEY`, which ends their old connection.
 - A deserted table whose games `split` has forgotten holds no game. One that someone comes back to
   waits afresh when it's next deserted.
 - Someone who isn't at a table is disconnected after five refused lines, or 15 quiet minutes.

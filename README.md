@@ -182,6 +182,8 @@ are about that team. The teacher also gets a line when another team finishes.
 
 ## Being cut off
 
+A teacher who is cut off comes back with `resume CODE KEY`, which ends their old connection.
+
 A student who is cut off keeps their seat, and gets it back by joining under the same name. If their
 network dropped without closing the connection, that name is taken until the server notices:
 
